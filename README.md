@@ -1,0 +1,3 @@
+# itc
+
+Interval tree clocks, which track causality among copies that come and go. SPEC.md has the brief.

@@ -1,0 +1,3 @@
+// Interval tree clocks, which track causality among copies that come and go.
+
+pub module
