@@ -1,0 +1,119 @@
+// The part of the interval that a stamp owns.
+
+import ./points { Point }
+
+// Subtrees are shared, so keeping one costs the same however large it is.
+pub type Share = nothing | whole | split(Frozen<Share>, Frozen<Share>)
+
+pub spec fn Share.owns(self, point: Point) -> Bool {
+  match self {
+    :nothing => false
+    :whole => true
+    :split(left, right) => if point.is_left() {
+      left.owns(point.inner())
+    } else {
+      right.owns(point.inner())
+    }
+  }
+}
+
+// In the simplest form, an interval is only split if part of it is owned and part isn't.
+pub spec fn Share.is_simplest(self) -> Bool {
+  :split(left, right) = self else return true
+  left.is_simplest()
+    and right.is_simplest()
+    and not (left is :nothing and right is :nothing)
+    and not (left is :whole and right is :whole)
+}
+
+// Puts two halves side by side, in the simplest form.
+pub fn of_halves(take left: Share, take right: Share) -> Share {
+  claim every point: Point {
+    result.owns(point)
+      == if point.is_left() { left.owns(point.inner()) } else { right.owns(point.inner()) }
+  }
+
+  claim if left.is_simplest() and right.is_simplest() { result.is_simplest() }
+
+  match (left, right) {
+    (:nothing, :nothing) => :nothing
+    (:whole, :whole) => :whole
+    else => :split(Frozen.of(left), Frozen.of(right))
+  }
+}
+
+// Divides a share in two, as near to the root as it can.
+pub fn Share.divided(self) -> (Share, Share) {
+  claim every point: Point {
+    @owns(point) == (result.0.owns(point) or result.1.owns(point))
+  }
+
+  claim every point: Point { not (result.0.owns(point) and result.1.owns(point)) }
+  claim if @is_simplest() { result.0.is_simplest() and result.1.is_simplest() }
+  claim if @is_simplest() and self is not :nothing {
+    result.0 is not :nothing and result.1 is not :nothing
+  }
+
+  match self {
+    :nothing => (:nothing, :nothing)
+    :whole => (of_halves(:whole, :nothing), of_halves(:nothing, :whole))
+    :split(:nothing, right) => {
+      (first, second) = right.divided()
+      (of_halves(:nothing, first), of_halves(:nothing, second))
+    }
+    :split(left, :nothing) => {
+      (first, second) = left.divided()
+      (of_halves(first, :nothing), of_halves(second, :nothing))
+    }
+    :split(left, right) => (of_halves(left, :nothing), of_halves(:nothing, right))
+  }
+}
+
+// Returns all that the two shares own, or none if they overlap.
+pub fn Share.united(self, other: Share) -> Share? {
+  claim if result is some(both) {
+    every point: Point { both.owns(point) == (@owns(point) or other.owns(point)) }
+  }
+
+  claim if @is_simplest() and other.is_simplest() and result is none {
+    @owns(common_point(self, other)) and other.owns(common_point(self, other))
+  }
+
+  claim if @is_simplest() and other.is_simplest() {
+    (result is none) == any point: Point { @owns(point) and other.owns(point) }
+  }
+
+  claim if @is_simplest() and other.is_simplest() and result is some(both) { both.is_simplest() }
+
+  match (self, other) {
+    (:nothing, _) => other
+    (_, :nothing) => self
+    (:split(left, right), :split(other_left, other_right)) =>
+      of_halves(try left.united(other_left), try right.united(other_right))
+    (:whole, _) | (_, :whole) => none
+  }
+}
+
+// A point that both shares own, if there is one.
+spec fn common_point(a: Share, b: Share) -> Point {
+  match (a, b) {
+    (:split(a_left, a_right), :split(b_left, b_right)) => {
+      point = common_point(a_left, b_left)
+      if a_left.owns(point) and b_left.owns(point) {
+        :left(point)
+      } else {
+        :right(common_point(a_right, b_right))
+      }
+    }
+    (:whole, _) => b.owned_point()
+    else => a.owned_point()
+  }
+}
+
+// A point that the share owns, if there is one.
+pub spec fn Share.owned_point(self) -> Point {
+  claim if @is_simplest() and self is not :nothing { @owns(result) }
+
+  :split(left, right) = self else return :start
+  if left is :nothing { :right(right.owned_point()) } else { :left(left.owned_point()) }
+}
