@@ -1,0 +1,131 @@
+// How many events have been counted at each point of the interval.
+
+import ./points { Point }
+
+pub type Count = Int where it >= 0
+
+// Either one count all across, or the lowest count and two halves. The paper stores each number
+// relative to its parent's. These are absolute, so a subtree can be shared by any two trees, and
+// only an event does arithmetic.
+pub type Counts = flat(Count) | split(Count, Frozen<Counts>, Frozen<Counts>)
+
+pub spec fn Counts.at(self, point: Point) -> Int {
+  claim result >= 0
+
+  match self {
+    :flat(count) => count
+    :split(_, left, right) => if point.is_left() {
+      left.at(point.inner())
+    } else {
+      right.at(point.inner())
+    }
+  }
+}
+
+// In the simplest form, an interval is only split if its counts differ.
+pub spec fn Counts.is_simplest(self) -> Bool {
+  :split(lowest, left, right) = self else return true
+  left.is_simplest()
+    and right.is_simplest()
+    and lowest == min(left.lowest(), right.lowest())
+    and not (left is :flat(a) and right is :flat(b) and a == b)
+}
+
+pub fn Counts.lowest(self) -> Count {
+  match self {
+    :flat(count) | :split(count, _, _) => count
+  }
+}
+
+// Each half of a flat tree is that same tree.
+pub fn Counts.left(self) -> read Counts {
+  if self is :split(_, left, _) { left } else { self }
+}
+
+pub fn Counts.right(self) -> read Counts {
+  if self is :split(_, _, right) { right } else { self }
+}
+
+// Puts two halves side by side, in the simplest form.
+pub fn of_halves(take left: Counts, take right: Counts) -> Counts {
+  claim result.left() == left and result.right() == right
+  claim if left.is_simplest() and right.is_simplest() { result.is_simplest() }
+
+  if left is :flat(a) and right is :flat(b) and a == b { return :flat(a) }
+  :split(min(left.lowest(), right.lowest()), Frozen.of(left), Frozen.of(right))
+}
+
+// Returns the higher of the two counts at each point.
+pub fn Counts.merged(self, other: Counts) -> Counts {
+  proved require @is_simplest() and other.is_simplest()
+
+  claim every point: Point { result.at(point) == max(@at(point), other.at(point)) }
+  claim result.is_simplest()
+
+  if self is :flat(count) and count <= other.lowest() { return other }
+  if other is :flat(count) and count <= @lowest() { return self }
+  of_halves(@left().merged(other.left()), @right().merged(other.right()))
+}
+
+// Whether no point has a higher count here than in the other tree.
+pub fn Counts.is_at_most(self, other: Counts) -> Bool {
+  proved require @is_simplest() and other.is_simplest()
+
+  claim if not result {
+    @at(higher_point(self, other)) > other.at(higher_point(self, other))
+  }
+
+  claim result == every point: Point { @at(point) <= other.at(point) }
+
+  match self {
+    :flat(count) => count <= other.lowest()
+    :split(_, left, right) => left.is_at_most(other.left()) and right.is_at_most(other.right())
+  }
+}
+
+// A point where a's count is higher than b's, if there is one.
+spec fn higher_point(a: Counts, b: Counts) -> Point {
+  :split(_, left, right) = a else return b.lowest_point()
+  point = higher_point(left, b.left())
+  if left.at(point) > b.left().at(point) {
+    :left(point)
+  } else {
+    :right(higher_point(right, b.right()))
+  }
+}
+
+pub spec fn Counts.lowest_point(self) -> Point {
+  claim if @is_simplest() { @at(result) == @lowest() }
+
+  :split(lowest, left, right) = self else return :start
+  if left.lowest() == lowest { :left(left.lowest_point()) } else { :right(right.lowest_point()) }
+}
+
+pub proof fn none_is_below_lowest(counts: Counts, point: Point) {
+  about counts.is_simplest(), counts.at(point)
+
+  claim if counts.is_simplest() { counts.lowest() <= counts.at(point) }
+}
+
+// A history has just one simplest form.
+pub proof fn same_counts_make_same_tree(a: Counts, b: Counts) {
+  require a.is_simplest(), b.is_simplest()
+  require every point: Point { a.at(point) == b.at(point) }
+
+  claim a == b
+
+  if a is :flat(_) and b is :flat(_) {
+    prove a.at(:start) == b.at(:start)
+  } else {
+    prove every point: Point { a.left().at(point) == b.left().at(point) } by {
+      prove a.at(:left(point)) == b.at(:left(point))
+    }
+
+    prove every point: Point { a.right().at(point) == b.right().at(point) } by {
+      prove a.at(:right(point)) == b.at(:right(point))
+    }
+
+    same_counts_make_same_tree(a.left(), b.left())
+    same_counts_make_same_tree(a.right(), b.right())
+  }
+}
