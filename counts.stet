@@ -37,6 +37,16 @@ pub fn Counts.lowest(self) -> Count {
   }
 }
 
+pub fn Counts.highest(self) -> Count {
+  claim @at(@highest_point()) == result
+  claim every point: Point { @at(point) <= result }
+
+  match self {
+    :flat(count) => count
+    :split(_, left, right) => max(left.highest(), right.highest())
+  }
+}
+
 // Each half of a flat tree is that same tree.
 pub fn Counts.left(self) -> read Counts {
   if self is :split(_, left, _) { left } else { self }
@@ -99,6 +109,12 @@ pub spec fn Counts.lowest_point(self) -> Point {
 
   :split(lowest, left, right) = self else return :start
   if left.lowest() == lowest { :left(left.lowest_point()) } else { :right(right.lowest_point()) }
+}
+
+pub spec fn Counts.highest_point(self) -> Point {
+  :split(_, left, right) = self else return :start
+  (on_left, on_right) = (left.highest_point(), right.highest_point())
+  if left.at(on_left) >= right.at(on_right) { :left(on_left) } else { :right(on_right) }
 }
 
 pub proof fn none_is_below_lowest(counts: Counts, point: Point) {
