@@ -10,7 +10,7 @@ pub type Count = Int where it >= 0
 pub type Counts = flat(Count) | split(Count, Frozen<Counts>, Frozen<Counts>)
 
 pub spec fn Counts.at(self, point: Point) -> Int {
-  claim result >= 0
+  claim 0 <= result <= Int.max_value()
 
   match self {
     :flat(count) => count
@@ -29,6 +29,13 @@ pub spec fn Counts.is_simplest(self) -> Bool {
     and right.is_simplest()
     and lowest == min(left.lowest(), right.lowest())
     and not (left is :flat(a) and right is :flat(b) and a == b)
+}
+
+// The size of the tree, which has one split fewer than it has leaves.
+pub spec fn Counts.leaves(self) -> Int {
+  claim result >= 1
+
+  if self is :split(_, left, right) { left.leaves() + right.leaves() } else { 1 }
 }
 
 pub fn Counts.lowest(self) -> Count {

@@ -25,10 +25,21 @@ pub spec fn is_event(share: Share, before: Counts, after: Counts) -> Bool {
 
 // Returns the counts after an event, or none if the share has no count that can be raised.
 pub fn recorded(share: Share, before: Counts) -> Counts? {
-  proved require before.is_simplest()
+  proved require share.is_simplest() and before.is_simplest()
 
   claim if result is some(after) { after.is_simplest() and is_event(share, before, after) } by {
     if result is some(after) { a_change_is_an_event(share, before, after) }
+  }
+
+  claim (result is none) == every point: Point {
+    if share.owns(point) { before.at(point) == Int.max_value() }
+  }
+
+  // No other event could have left a smaller tree.
+  claim every other: Counts {
+    if result is some(after) and other.is_simplest() and is_event(share, before, other) {
+      after.leaves() <= other.leaves()
+    }
   }
 
   after = filled(share, before)
@@ -39,10 +50,27 @@ pub fn recorded(share: Share, before: Counts) -> Counts? {
 // Levels each owned part to its highest count, or to the lowest of the half beside it if that's
 // higher, so that the two can become one.
 fn filled(share: Share, before: Counts) -> Counts {
-  proved require before.is_simplest()
+  proved require share.is_simplest() and before.is_simplest()
 
   claim result.is_simplest()
   claim stays_within(share, before, result)
+  claim every other: Counts {
+    if other is :flat(_) and share is not :whole and stays_within(share, before, other) {
+      result == other
+    }
+  } by {
+    look_at_halves(share, before, other)
+  }
+
+  claim every other: Counts {
+    if other.is_simplest() and stays_within(share, before, other) {
+      result.leaves() <= other.leaves()
+    }
+  } by {
+    look_at_halves(share, before, other)
+  }
+
+  claim if result == before { is_full(share, before) }
 
   :split(_, left, right) = before else return before
   match share {
@@ -69,12 +97,30 @@ fn Growth.cost(self) -> (Int, Int) { (@splits, @depth) }
 
 // Adds 1 at the cheapest place in the share.
 fn grown(share: Share, before: Counts) -> Growth? {
-  proved require before.is_simplest()
+  proved require share.is_simplest() and before.is_simplest()
 
   claim if result is some(growth) {
     growth.counts.is_simplest()
       and growth.counts != before
       and stays_within(share, before, growth.counts)
+  }
+
+  claim if result is none and is_full(share, before) {
+    every point: Point {
+      if share.owns(point) { before.at(point) == Int.max_value() }
+    }
+  }
+
+  claim if result is some(growth) { growth.counts.leaves() <= before.leaves() + growth.splits }
+  claim every other: Counts {
+    if is_full(share, before)
+        and other.is_simplest()
+        and other != before
+        and stays_within(share, before, other) {
+      result is some(growth) and before.leaves() + growth.splits <= other.leaves()
+    }
+  } by {
+    look_at_halves(share, before, other)
   }
 
   match share {

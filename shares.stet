@@ -117,3 +117,11 @@ pub spec fn Share.owned_point(self) -> Point {
   :split(left, right) = self else return :start
   if left is :nothing { :right(right.owned_point()) } else { :left(left.owned_point()) }
 }
+
+// A point that the share doesn't own, if there is one.
+pub spec fn Share.unowned_point(self) -> Point {
+  claim if @is_simplest() and self is not :whole { not @owns(result) }
+
+  :split(left, right) = self else return :start
+  if left is :whole { :right(right.unowned_point()) } else { :left(left.unowned_point()) }
+}
