@@ -1,3 +1,195 @@
 // Interval tree clocks, which track causality among copies that come and go.
+//
+// Each copy keeps a Stamp. Make the first with `Stamp.seed()` and the rest with `fork`, call
+// `event` whenever a copy changes, and `join` a stamp into another when its copy goes away.
 
 pub module
+
+import ./counts { Counts }
+import ./events
+import ./points
+import ./shares { Share }
+
+// A point of the interval. Only claims use it.
+pub type Point = points.Point
+
+// How one history stands to another. It's `before` if the other has all of its events and more, and
+// `concurrent` if each has an event that the other lacks.
+pub type Order = before | after | equal | concurrent
+
+// ## Versions
+
+// The events that a stamp had seen at some moment. It owns nothing, so it's safe to copy, to store
+// beside a value and to send to other copies.
+pub type Version { counts: Counts }
+  claim @counts.is_simplest()
+
+pub Version is Equal
+
+// The version that has seen no events.
+pub fn Version.empty() -> Version {
+  claim every point: Point { result.at(point) == 0 }
+
+  Version { counts: :flat(0) }
+}
+
+pub fn Version.compare(self, other: Version) -> Order {
+  claim result == order_of(@is_within(other), other.is_within(self))
+  claim (result is :equal) == (self == other) by {
+    if result is :equal { counts.same_counts_make_same_tree(@counts, other.counts) }
+  }
+
+  match (@counts.is_at_most(other.counts), other.counts.is_at_most(@counts)) {
+    (true, true) => :equal
+    (true, false) => :before
+    (false, true) => :after
+    (false, false) => :concurrent
+  }
+}
+
+// Returns the version that has seen the events of both.
+pub fn Version.merged(self, other: Version) -> Version {
+  claim every point: Point { result.at(point) == max(@at(point), other.at(point)) }
+
+  Version { counts: @counts.merged(other.counts) }
+}
+
+// ## Stamps
+
+// The part of the interval that one copy owns, and the events that it has seen. It's unique because
+// a duplicate would own the same part, and the two would give different events the same version.
+pub unique type Stamp { share: Share, pub readonly version: Version }
+  claim @share.is_simplest()
+
+// Both stamps own some point. They came from different seeds, or one stamp was decoded twice.
+pub data Overlap {}
+
+Overlap is Shown {
+  fn text(self) -> Text { "the stamps own overlapping parts of the interval" }
+}
+
+pub type EventError = owns_nothing | count_limit
+
+EventError is Shown {
+  fn text(self) -> Text {
+    match self {
+      :owns_nothing => "the stamp owns no part of the interval, as it was joined into another"
+      :count_limit => "every count that the stamp owns has reached {Int.max_value()}"
+    }
+  }
+}
+
+// The first stamp, which owns the whole interval. Make just one for each thing that's copied, since
+// comparing stamps from different seeds means nothing.
+pub fn Stamp.seed() -> Stamp {
+  claim every point: Point { result.owns(point) and result.version.at(point) == 0 }
+
+  Stamp { share: :whole, version: Version.empty() }
+}
+
+// Returns a stamp for a new copy, which has the same history and takes some of this one's
+// ownership.
+pub fn Stamp.fork(edit self) -> Stamp {
+  claim @version == old @version and result.version == @version
+  claim every point: Point {
+    (old self).owns(point) == (@owns(point) or result.owns(point))
+  }
+
+  claim not @overlaps(result)
+  claim @owns_any() == (old self).owns_any() and result.owns_any() == @owns_any()
+
+  (kept, given) = @share.divided()
+  @share = kept
+  Stamp { share: given, version: @version }
+}
+
+// Records an event. The stamp's version then comes after all that it had seen.
+pub fn Stamp.event(edit self) fails EventError {
+  claim every point: Point { @owns(point) == (old self).owns(point) }
+  claim if succeeds { (old self).could_record(@version) } else { @version == old @version }
+  claim (fails :owns_nothing) == not @owns_any()
+  claim fails == every point: Point {
+    if @owns(point) { (old @version).at(point) == Int.max_value() }
+  }
+
+  // No other event could have left a smaller tree.
+  claim every other: Version {
+    if (old self).could_record(other) { @version.leaves() <= other.leaves() }
+  }
+
+  if not @owns_any() { fail :owns_nothing }
+  raised = events.recorded(@share, @version.counts) else fail EventError.count_limit
+  @version = Version { counts: raised }
+}
+
+// Takes in the other stamp's history and all of its ownership. The other keeps its history, but
+// can record no more events.
+pub fn Stamp.join(edit self, edit other: Stamp) fails Overlap {
+  claim fails == (old self).overlaps(old other)
+  claim if fails { identical(self, old self) and identical(other, old other) }
+  claim if succeeds { @version == (old @version).merged(other.version) }
+  claim other.version == old other.version
+  claim if succeeds {
+    every point: Point {
+      @owns(point) == ((old self).owns(point) or (old other).owns(point)) and not other.owns(point)
+    }
+  }
+
+  @share = @share.united(other.share) else fail Overlap {}
+  other.share = :nothing
+  @observe(other.version)
+}
+
+// Takes in the history of a copy that carries on, as when a message arrives from it.
+pub fn Stamp.observe(edit self, version: Version) {
+  claim every point: Point { @owns(point) == (old self).owns(point) }
+  claim @version == (old @version).merged(version)
+
+  @version = @version.merged(version)
+}
+
+pub fn Stamp.compare(self, other: Stamp) -> Order { @version.compare(other.version) }
+
+// Whether the stamp owns some of the interval, which it needs in order to record an event.
+pub fn Stamp.owns_any(self) -> Bool {
+  claim result == any point: Point { @owns(point) } by {
+    prove result == @owns(@share.owned_point())
+  }
+
+  @share is not :nothing
+}
+
+// Whether every other stamp has been joined back into this one.
+pub fn Stamp.owns_all(self) -> Bool {
+  claim result == every point: Point { @owns(point) } by {
+    prove result == @owns(@share.unowned_point())
+  }
+
+  @share is :whole
+}
+
+// ## The terms that the claims use
+
+pub spec fn Version.at(self, point: Point) -> Int { @counts.at(point) }
+
+pub spec fn Version.leaves(self) -> Int { @counts.leaves() }
+
+pub spec fn Version.is_within(self, other: Version) -> Bool {
+  every point: Point { @at(point) <= other.at(point) }
+}
+
+pub spec fn order_of(is_first_within: Bool, is_second_within: Bool) -> Order {
+  if is_first_within and is_second_within { return :equal }
+  if is_first_within { :before } else if is_second_within { :after } else { :concurrent }
+}
+
+pub spec fn Stamp.owns(self, point: Point) -> Bool { @share.owns(point) }
+
+pub spec fn Stamp.overlaps(self, other: Stamp) -> Bool {
+  any point: Point { @owns(point) and other.owns(point) }
+}
+
+// Whether `next` raises some count that the stamp owns, lowers none, and changes no others.
+pub spec fn Stamp.could_record(self, next: Version) -> Bool {
+  events.is_event(@share, @version.counts, next.counts)
+}

@@ -1,0 +1,54 @@
+test "copies that change apart are concurrent until one hears from the other" {
+  var laptop = Stamp.seed()
+  var phone = laptop.fork()
+  expect laptop.compare(phone) == :equal
+
+  laptop.event()
+  expect laptop.compare(phone) == :after and phone.compare(laptop) == :before
+
+  phone.event()
+  expect laptop.compare(phone) == :concurrent
+
+  phone.observe(laptop.version)
+  expect laptop.compare(phone) == :before
+}
+
+test "a version stays as it was when its stamp moves on" {
+  var stamp = Stamp.seed()
+  earlier = stamp.version
+  stamp.event()
+  expect earlier == Version.empty()
+  expect earlier.compare(stamp.version) == :before
+}
+
+test "a join hands over the ownership, and the stamp that gave it up records nothing more" {
+  var laptop = Stamp.seed()
+  var phone = laptop.fork()
+  phone.event()
+  expect not laptop.owns_all()
+
+  laptop.join(edit phone)
+  expect laptop.owns_all() and not phone.owns_any()
+  expect laptop.compare(phone) == :equal
+  expect phone.event() fails :owns_nothing
+  expect not phone.fork().owns_any()
+}
+
+test "stamps that overlap aren't joined, and both carry on as they were" {
+  var first = Stamp.seed(), second = Stamp.seed()
+  var half = second.fork()
+  half.event()
+  expect first.join(edit half) fails Overlap {}
+  expect first.owns_all() and first.version == Version.empty()
+
+  second.join(edit half)
+  expect second.owns_all() and second.version != Version.empty()
+}
+
+test "an event is refused at the largest count" {
+  var stamp = Stamp.seed()
+  last = Version { counts: :flat(Int.max_value()) }
+  stamp.observe(last)
+  expect stamp.event() fails :count_limit
+  expect stamp.version == last
+}

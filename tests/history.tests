@@ -1,0 +1,88 @@
+// Checks comparisons against the true history, which is the set of events that each copy has seen.
+
+import itc { Order, Stamp, Version }
+import random
+
+data Moment { version: Version, seen: Set<Int> }
+type Replica { stamp: Stamp, seen: Set<Int> }
+
+// `past` has every version that any copy has held, and each is a message that may arrive late.
+type World { replicas: List<Replica>, past: List<Moment> = [], events: Int = 0 }
+
+// Each number picks one of the copies, or one of the past versions.
+type Step = fork(u8) | event(u8) | join(u8, u8) | observe(u8, u8)
+
+fn true_order(a: Set<Int>, b: Set<Int>) -> Order {
+  if a == b { return :equal }
+  if b.has_all(a) { :before } else if a.has_all(b) { :after } else { :concurrent }
+}
+
+fn World.new() -> World {
+  World {
+    replicas: [Replica { stamp: Stamp.seed(), seen: Set() }],
+    past: [Moment { version: Version.empty(), seen: Set() }],
+  }
+}
+
+// Returns the copy that the step changed.
+fn World.apply(edit self, step: Step) -> Replica {
+  (:fork(pick) | :event(pick) | :join(pick, _) | :observe(pick, _)) = step
+  var replica = @replicas.swap_remove(Int(pick) % @replicas.size)
+  match step {
+    :fork(_) => @replicas.push(Replica { stamp: replica.stamp.fork(), seen: replica.seen })
+    :event(_) => {
+      replica.stamp.event()
+      replica.seen.add(@events)
+      @events += 1
+    }
+    :join(_, other) => if not @replicas.is_empty() {
+      var leaving = @replicas.swap_remove(Int(other) % @replicas.size)
+      replica.stamp.join(edit leaving.stamp)
+      replica.seen.add_all(leaving.seen)
+    }
+    :observe(_, age) => {
+      message = @past[@past.size - 1 - Int(age) % @past.size]
+      replica.stamp.observe(message.version)
+      replica.seen.add_all(message.seen)
+    }
+  }
+
+  replica
+}
+
+fn check_run(steps: [Step]) {
+  var world = World.new()
+  for step in steps {
+    replica = world.apply(step)
+    now = Moment { version: replica.stamp.version, seen: replica.seen }
+    for then in world.past {
+      expect now.version.compare(then.version) == true_order(now.seen, then.seen)
+    }
+
+    for other in world.replicas {
+      expect other.stamp.compare(replica.stamp) == true_order(other.seen, replica.seen)
+    }
+
+    world.past.push(now)
+    world.replicas.push(replica)
+  }
+
+  var last = world.replicas.swap_remove(0)
+  for edit other in world.replicas { last.stamp.join(edit other.stamp) }
+  expect last.stamp.owns_all()
+}
+
+test "comparisons agree with the true history" (steps: List<Step>) { check_run(steps) }
+
+test "they still agree in a long run with many copies" (seed: u64) {
+  var rng = random.new(seed)
+  check_run(List.filled_by(200, _ => {
+    (a, b) = (u8(rng.below(256)), u8(rng.below(32)))
+    match rng.below(10) {
+      0..=1 => Step.fork(a)
+      2 => :join(a, b)
+      3..=6 => :event(a)
+      else => :observe(a, b)
+    }
+  }))
+}
