@@ -3,11 +3,11 @@
 import itc { Order, Stamp, Version }
 import random
 
-data Moment { version: Version, seen: Set<Int> }
+data Snapshot { version: Version, seen: Set<Int> }
 type Replica { stamp: Stamp, seen: Set<Int> }
 
 // `past` has every version that any copy has held, and each is a message that may arrive late.
-type World { replicas: List<Replica>, past: List<Moment> = [], events: Int = 0 }
+type World { replicas: List<Replica>, past: List<Snapshot> = [], events: Int = 0 }
 
 // Each number picks one of the copies, or one of the past versions.
 type Step = fork(u8) | event(u8) | join(u8, u8) | observe(u8, u8)
@@ -20,7 +20,7 @@ fn true_order(a: Set<Int>, b: Set<Int>) -> Order {
 fn World.new() -> World {
   World {
     replicas: [Replica { stamp: Stamp.seed(), seen: Set() }],
-    past: [Moment { version: Version.empty(), seen: Set() }],
+    past: [Snapshot { version: Version.empty(), seen: Set() }],
   }
 }
 
@@ -54,7 +54,7 @@ fn check_run(steps: [Step]) {
   var world = World.new()
   for step in steps {
     replica = world.apply(step)
-    now = Moment { version: replica.stamp.version, seen: replica.seen }
+    now = Snapshot { version: replica.stamp.version, seen: replica.seen }
     for then in world.past {
       expect now.version.compare(then.version) == true_order(now.seen, then.seen)
     }

@@ -1,0 +1,141 @@
+// Proves that comparisons match the true history. Users can't import this file.
+//
+// A World makes the package's real calls, and keeps the set of events that each copy has seen
+// beside its stamp. It has a method for each thing that copies can do, and each method preserves
+// the World's claims, so the laws below hold after any sequence of them.
+
+import ./itc { Point, Stamp, Version, order_of }
+
+// A version, and the events that truly led to it, by their positions in the World's list.
+data Snapshot { version: Version, seen: Set<Int> }
+type Replica { stamp: Stamp, seen: Set<Int> }
+data Event { before: Version, after: Version }
+
+pub type World { replicas: List<Replica>, kept: List<Snapshot>, events: List<Event> }
+  claim every event in @events { not event.after.is_within(event.before) }
+  claim every snapshot in @kept { is_exact(snapshot.version, snapshot.seen, @events) }
+  claim every replica in @replicas { is_exact(replica.stamp.version, replica.seen, @events) }
+  claim every replica in @replicas { is_ahead_where_owned(replica.stamp, @events) }
+  claim every i, a in @replicas {
+    every j, b in @replicas { i == j or not a.stamp.overlaps(b.stamp) }
+  }
+
+// ## The laws
+
+// Any two versions that copies have ever held compare as their sets of events do.
+pub proof fn versions_compare_truly(world: World, i: Size, j: Size) {
+  require i < world.kept.size, j < world.kept.size
+
+  spec a = world.kept[i]
+  spec b = world.kept[j]
+  claim a.version.compare(b.version) == order_of(b.seen.has_all(a.seen), a.seen.has_all(b.seen))
+
+  within_means_seen(a.version, a.seen, b.version, b.seen, world.events)
+  within_means_seen(b.version, b.seen, a.version, a.seen, world.events)
+}
+
+pub proof fn stamps_compare_truly(world: World, i: Size, j: Size) {
+  require i < world.replicas.size, j < world.replicas.size
+
+  spec a = world.replicas[i]
+  spec b = world.replicas[j]
+  claim a.stamp.compare(b.stamp) == order_of(b.seen.has_all(a.seen), a.seen.has_all(b.seen))
+
+  within_means_seen(a.stamp.version, a.seen, b.stamp.version, b.seen, world.events)
+  within_means_seen(b.stamp.version, b.seen, a.stamp.version, a.seen, world.events)
+}
+
+// ## What copies can do
+
+pub fn World.new() -> World {
+  World { replicas: [Replica { stamp: Stamp.seed(), seen: Set() }], kept: [], events: [] }
+}
+
+pub fn World.fork(edit self, i: Size) {
+  require i < @replicas.size
+
+  stamp = @replicas[i].stamp.fork()
+  @replicas.push(Replica { stamp, seen: @replicas[i].seen })
+}
+
+pub fn World.event(edit self, i: Size) {
+  require i < @replicas.size
+
+  before = @replicas[i].stamp.version
+  @replicas[i].stamp.event()
+  @replicas[i].seen.add(@events.size)
+  @events.push(Event { before, after: @replicas[i].stamp.version })
+}
+
+pub fn World.join(edit self, i: Size, j: Size) {
+  require i < @replicas.size, j < @replicas.size, i != j
+
+  // Stamps from one seed can always be joined.
+  claim succeeds
+
+  @replicas.edit_two(i, j, (edit staying, edit leaving) => {
+    staying.stamp.join(edit leaving.stamp)
+    staying.seen.add_all(leaving.seen)
+  })
+}
+
+// Keeps a copy's version, to compare or to deliver at any later time.
+pub fn World.keep(edit self, i: Size) {
+  require i < @replicas.size
+
+  @kept.push(Snapshot { version: @replicas[i].stamp.version, seen: @replicas[i].seen })
+}
+
+pub fn World.observe(edit self, i: Size, k: Size) {
+  require i < @replicas.size, k < @kept.size
+
+  @replicas[i].stamp.observe(@kept[k].version)
+  @replicas[i].seen.add_all(@kept[k].seen)
+}
+
+// A copy is lost without being joined.
+pub fn World.discard(edit self, i: Size) {
+  require i < @replicas.size
+
+  _ = @replicas.swap_remove(i)
+}
+
+// ## Why they hold
+
+// The version's counts are the highest of those that the seen events left, and it has seen any
+// event that raised a count from below its own.
+spec fn is_exact(version: Version, seen: Set<Int>, events: [Event]) -> Bool {
+  (every e in seen { 0 <= e < events.size and events[e].after.is_within(version) })
+    and (every point: Point {
+      version.at(point) == 0 or any e in 0..events.size {
+        seen.has(e) and events[e].after.at(point) == version.at(point)
+      }
+    })
+    and every e, event in events {
+      every point: Point {
+        if event.before.at(point) < min(event.after.at(point), version.at(point)) { seen.has(e) }
+      }
+    }
+}
+
+// A point's owner has the highest count that any event has left there.
+spec fn is_ahead_where_owned(stamp: Stamp, events: [Event]) -> Bool {
+  every event in events {
+    every point: Point {
+      if stamp.owns(point) { event.after.at(point) <= stamp.version.at(point) }
+    }
+  }
+}
+
+proof fn within_means_seen(
+  a: Version,
+  a_seen: Set<Int>,
+  b: Version,
+  b_seen: Set<Int>,
+  events: [Event],
+) {
+  require is_exact(a, a_seen, events), is_exact(b, b_seen, events)
+  require every event in events { not event.after.is_within(event.before) }
+
+  claim a.is_within(b) == b_seen.has_all(a_seen)
+}
