@@ -100,6 +100,21 @@ pub fn Counts.is_at_most(self, other: Counts) -> Bool {
   }
 }
 
+// Writes the paper's notation, such as "(2, 1, 0)" for a 3 beside a 2. `base` is the parent's
+// lowest.
+pub fn Counts.print_to(self, edit out: Text, base: Count = 0) {
+  match self {
+    :flat(count) => out.add("{count - base}")
+    :split(lowest, left, right) => {
+      out.add("({lowest - base}, ")
+      left.print_to(edit out, lowest)
+      out.add(", ")
+      right.print_to(edit out, lowest)
+      out.add(")")
+    }
+  }
+}
+
 // A point where a's count is higher than b's, if there is one.
 spec fn higher_point(a: Counts, b: Counts) -> Point {
   :split(_, left, right) = a else return b.lowest_point()

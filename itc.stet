@@ -26,6 +26,14 @@ pub type Version { counts: Counts }
 
 pub Version is Equal
 
+pub Version is Shown {
+  fn text(self) -> Text {
+    var out = ""
+    @counts.print_to(edit out)
+    out
+  }
+}
+
 // The version that has seen no events.
 pub fn Version.empty() -> Version {
   claim every point: Point { result.at(point) == 0 }
@@ -61,16 +69,24 @@ pub fn Version.merged(self, other: Version) -> Version {
 pub unique type Stamp { share: Share, pub readonly version: Version }
   claim @share.is_simplest()
 
+pub Stamp is Shown {
+  fn text(self) -> Text {
+    var share = ""
+    @share.print_to(edit share)
+    "({share}, {@version})"
+  }
+}
+
 // Both stamps own some point. They came from different seeds, or one stamp was decoded twice.
 pub data Overlap {}
 
-Overlap is Shown {
+pub Overlap is Shown {
   fn text(self) -> Text { "the stamps own overlapping parts of the interval" }
 }
 
 pub type EventError = owns_nothing | count_limit
 
-EventError is Shown {
+pub EventError is Shown {
   fn text(self) -> Text {
     match self {
       :owns_nothing => "the stamp owns no part of the interval, as it was joined into another"

@@ -52,3 +52,31 @@ test "an event is refused at the largest count" {
   expect stamp.event() fails :count_limit
   expect stamp.version == last
 }
+
+test "a run that's worked by hand ends with the seed's shape again" {
+  var a = Stamp.seed()
+  expect "{a}" == "(1, 0)"
+
+  var b = a.fork()
+  a.event()
+  b.event()
+  expect "{a} {b}" == "((1, 0), (0, 1, 0)) ((0, 1), (0, 0, 1))"
+
+  var c = a.fork()
+  a.event()
+  b.event()
+  expect "{a}" == "(((1, 0), 0), (0, (1, 1, 0), 0))"
+
+  b.join(edit c)
+  expect "{b}" == "(((0, 1), 1), (1, 0, 1))"
+
+  var d = b.fork()
+  a.join(edit b)
+  expect "{a}" == "((1, 0), (1, (0, 1, 0), 1))"
+
+  a.event()
+  expect "{a}" == "((1, 0), 2)"
+
+  a.join(edit d)
+  expect "{a}" == "(1, 2)"
+}

@@ -94,6 +94,21 @@ pub fn Share.united(self, other: Share) -> Share? {
   }
 }
 
+// Writes the paper's notation, such as "(1, (0, 1))".
+pub fn Share.print_to(self, edit out: Text) {
+  match self {
+    :nothing => out.add("0")
+    :whole => out.add("1")
+    :split(left, right) => {
+      out.add("(")
+      left.print_to(edit out)
+      out.add(", ")
+      right.print_to(edit out)
+      out.add(")")
+    }
+  }
+}
+
 // A point that both shares own, if there is one.
 spec fn common_point(a: Share, b: Share) -> Point {
   match (a, b) {

@@ -1,0 +1,135 @@
+// Compares the package with the paper's equations, written as plainly as they can be. The counts
+// here are relative to their parents', as they are there.
+
+import itc { Stamp }
+import random
+
+type Id = zero | one | pair(Id, Id)
+type Tree = leaf(Int) | node(Int, Tree, Tree)
+
+fn split(id: Id) -> (Id, Id) {
+  match id {
+    :zero => (:zero, :zero)
+    :one => (:pair(:one, :zero), :pair(:zero, :one))
+    :pair(:zero, i) => (:pair(:zero, split(i).0), :pair(:zero, split(i).1))
+    :pair(i, :zero) => (:pair(split(i).0, :zero), :pair(split(i).1, :zero))
+    :pair(l, r) => (:pair(l, :zero), :pair(:zero, r))
+  }
+}
+
+fn sum(a: Id, b: Id) -> Id {
+  if a is :zero { return b }
+  if b is :zero { return a }
+  (:pair(l1, r1), :pair(l2, r2)) = (a, b) else panic("the ids overlap")
+  (l, r) = (sum(l1, l2), sum(r1, r2))
+  if l is :one and r is :one { :one } else { :pair(l, r) }
+}
+
+fn parts(e: Tree) -> (Int, Tree, Tree) {
+  match e {
+    :leaf(n) => (n, :leaf(0), :leaf(0))
+    :node(n, l, r) => (n, l, r)
+  }
+}
+
+fn lift(e: Tree, m: Int) -> Tree {
+  match e {
+    :leaf(n) => :leaf(n + m)
+    :node(n, l, r) => :node(n + m, l, r)
+  }
+}
+
+fn least(e: Tree) -> Int {
+  if e is :node(n, l, r) { n + min(least(l), least(r)) } else { parts(e).0 }
+}
+
+fn most(e: Tree) -> Int {
+  if e is :node(n, l, r) { n + max(most(l), most(r)) } else { parts(e).0 }
+}
+
+fn norm(n: Int, l: Tree, r: Tree) -> Tree {
+  if l is :leaf(m) and l == r { return :leaf(n + m) }
+  m = min(least(l), least(r))
+  :node(n + m, lift(l, -m), lift(r, -m))
+}
+
+fn join(a: Tree, b: Tree) -> Tree {
+  if a is :leaf(n) and b is :leaf(m) { return :leaf(max(n, m)) }
+  (n1, l1, r1) = parts(a)
+  (n2, l2, r2) = parts(b)
+  if n1 > n2 { return join(b, a) }
+  norm(n1, join(l1, lift(l2, n2 - n1)), join(r1, lift(r2, n2 - n1)))
+}
+
+fn fill(id: Id, e: Tree) -> Tree {
+  :node(n, l, r) = e else return e
+  match id {
+    :zero => e
+    :one => :leaf(most(e))
+    :pair(:one, i) => norm(n, :leaf(max(most(l), least(fill(i, r)))), fill(i, r))
+    :pair(i, :one) => norm(n, fill(i, l), :leaf(max(most(r), least(fill(i, l)))))
+    :pair(il, ir) => norm(n, fill(il, l), fill(ir, r))
+  }
+}
+
+// The paper's "large constant", which is more than any depth here.
+const expansion_cost = 1_000_000
+
+fn grow(id: Id, e: Tree) -> (Tree, Int) {
+  (n, l, r) = parts(e)
+  :pair(il, ir) = id else return (:leaf(n + 1), 0)
+  cost = if e is :leaf(_) { expansion_cost + 1 } else { 1 }
+  goes_left = ir is :zero or (il is not :zero and grow(il, l).1 < grow(ir, r).1)
+  (half, below) = if goes_left { grow(il, l) } else { grow(ir, r) }
+  (if goes_left { :node(n, half, r) } else { :node(n, l, half) }, cost + below)
+}
+
+fn event(id: Id, e: Tree) -> Tree {
+  if fill(id, e) != e { fill(id, e) } else { grow(id, e).0 }
+}
+
+fn id_text(id: Id) -> Text {
+  match id {
+    :zero => "0"
+    :one => "1"
+    :pair(l, r) => "({id_text(l)}, {id_text(r)})"
+  }
+}
+
+fn tree_text(e: Tree) -> Text {
+  match e {
+    :leaf(n) => "{n}"
+    :node(n, l, r) => "({n}, {tree_text(l)}, {tree_text(r)})"
+  }
+}
+
+type Twin { stamp: Stamp, id: Id, tree: Tree }
+
+test "every stamp is the one that the paper's equations give" (seed: u64) {
+  var rng = random.new(seed)
+  var twins: List<Twin> = [Twin { stamp: Stamp.seed(), id: :one, tree: :leaf(0) }]
+  for _ in 0..150 {
+    var twin = twins.swap_remove(rng.below(twins.size))
+    choice = rng.below(10)
+    if twins.is_empty() or (choice < 3 and twins.size < 10) {
+      (kept, given) = split(twin.id)
+      twin.id = kept
+      twins.push(Twin { stamp: twin.stamp.fork(), id: given, tree: twin.tree })
+    } else if choice < 5 {
+      var leaving = twins.swap_remove(rng.below(twins.size))
+      twin.stamp.join(edit leaving.stamp)
+      twin.id = sum(twin.id, leaving.id)
+      twin.tree = join(twin.tree, leaving.tree)
+    } else if choice < 6 {
+      sender = rng.below(twins.size)
+      twin.stamp.observe(twins[sender].stamp.version)
+      twin.tree = join(twin.tree, twins[sender].tree)
+    } else {
+      twin.stamp.event()
+      twin.tree = event(twin.id, twin.tree)
+    }
+
+    expect "{twin.stamp}" == "({id_text(twin.id)}, {tree_text(twin.tree)})"
+    twins.push(twin)
+  }
+}
