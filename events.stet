@@ -139,6 +139,9 @@ fn grown(share: Share, before: Counts) -> Growth? {
   }
 }
 
-fn one_level_up(half: Growth, before: Counts, take after: Counts) -> Growth {
-  Growth { counts: after, splits: half.splits + Int(before is :flat(_)), depth: half.depth + 1 }
+fn one_level_up(take half: Growth, before: Counts, take after: Counts) -> Growth {
+  var growth = Growth { ..half, counts: after }
+  if before is :flat(_) { growth.splits += 1 }
+  growth.depth += 1
+  growth
 }

@@ -5,7 +5,11 @@
 
 pub module
 
+must only panic explicitly
+
+import cursor/bits
 import ./counts { Counts }
+import ./encoding
 import ./events
 import ./points
 import ./shares { Share }
@@ -182,6 +186,49 @@ pub fn Stamp.owns_all(self) -> Bool {
   }
 
   @share is :whole
+}
+
+// ## Encoding
+
+pub type DecodeError = encoding.DecodeError
+
+// Trees are walked by recursion, so without a limit a small message from outside could use up the
+// stack. A fork deepens a stamp by at most one level.
+pub const default_depth_limit = 10_000
+
+// Equal versions have the same bytes.
+pub fn Version.encode(self) -> List<u8> {
+  var out = bits.Writer.new()
+  encoding.write_counts(edit out, @counts)
+  out.finish()
+}
+
+pub fn Version.decode(bytes: [u8], depth_limit: Size = default_depth_limit) -> Version
+    fails DecodeError {
+  var input = encoding.Reader.new(bytes, depth_limit)
+  version = Version { counts: input.counts() }
+  input.finish()
+  version
+}
+
+// The bytes carry the stamp's ownership, to be saved or handed to a new copy. To tell another copy
+// what this one has seen, encode its version instead.
+pub fn Stamp.encode(self) -> List<u8> {
+  var out = bits.Writer.new()
+  encoding.write_share(edit out, @share)
+  encoding.write_counts(edit out, @version.counts)
+  out.finish()
+}
+
+// The result replaces the stamp that was encoded, which mustn't have been used since. Otherwise two
+// different events could get the same version.
+pub fn Stamp.decode(bytes: [u8], depth_limit: Size = default_depth_limit) -> Stamp
+    fails DecodeError {
+  var input = encoding.Reader.new(bytes, depth_limit)
+  share = input.share()
+  version = Version { counts: input.counts() }
+  input.finish()
+  Stamp { share, version }
 }
 
 // ## The terms that the claims use

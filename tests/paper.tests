@@ -103,6 +103,35 @@ fn tree_text(e: Tree) -> Text {
   }
 }
 
+fn id_bits(id: Id) -> Text {
+  match id {
+    :zero => "000"
+    :one => "001"
+    :pair(:zero, i) => "01{id_bits(i)}"
+    :pair(i, :zero) => "10{id_bits(i)}"
+    :pair(l, r) => "11{id_bits(l)}{id_bits(r)}"
+  }
+}
+
+fn tree_bits(e: Tree) -> Text {
+  match e {
+    :leaf(n) => "1{number_bits(n, 2)}"
+    :node(0, :leaf(0), r) => "000{tree_bits(r)}"
+    :node(0, l, :leaf(0)) => "001{tree_bits(l)}"
+    :node(0, l, r) => "010{tree_bits(l)}{tree_bits(r)}"
+    :node(n, :leaf(0), r) => "01100{tree_bits(:leaf(n))}{tree_bits(r)}"
+    :node(n, l, :leaf(0)) => "01101{tree_bits(:leaf(n))}{tree_bits(l)}"
+    :node(n, l, r) => "0111{tree_bits(:leaf(n))}{tree_bits(l)}{tree_bits(r)}"
+  }
+}
+
+fn number_bits(n: Int, b: Int) -> Text {
+  if n < 1 << b { "0{n.to_radix(2, b)}" } else { "1{number_bits(n - (1 << b), b + 1)}" }
+}
+
+fn padded(bits: Str) -> Text { bits.pad_end(bits.size.round_up(8), '0') }
+fn bits_of(bytes: [u8]) -> Text { bytes.map(byte => Int(byte).to_radix(2, 8)).join("") }
+
 type Twin { stamp: Stamp, id: Id, tree: Tree }
 
 test "every stamp is the one that the paper's equations give" (seed: u64) {
@@ -130,6 +159,9 @@ test "every stamp is the one that the paper's equations give" (seed: u64) {
     }
 
     expect "{twin.stamp}" == "({id_text(twin.id)}, {tree_text(twin.tree)})"
+    expect bits_of(twin.stamp.encode()) == padded(id_bits(twin.id) + tree_bits(twin.tree))
+    expect bits_of(twin.stamp.version.encode()) == padded(tree_bits(twin.tree))
+    expect "{Stamp.decode(twin.stamp.encode())}" == "{twin.stamp}"
     twins.push(twin)
   }
 }
