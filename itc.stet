@@ -123,6 +123,26 @@ pub fn Stamp.fork(edit self) -> Stamp {
   Stamp { share: given, version: @version }
 }
 
+// Returns stamps for `count` new copies. Forking one stamp that many times would make the last of
+// them `count` levels deeper, so this forks every stamp in each round, for about log2(count)
+// levels.
+pub fn Stamp.fork_many(edit self, count: Size) -> List<Stamp> {
+  claim result.size == count
+  claim @version == old @version and every stamp in result { stamp.version == @version }
+
+  var forks = List<Stamp>()
+  while forks.size < count {
+    earlier = forks.size
+    forks.push(@fork())
+    for i in 0..min(earlier, count - forks.size) {
+      stamp = forks[i].fork()
+      forks.push(stamp)
+    }
+  }
+
+  forks
+}
+
 // Records an event. The stamp's version then comes after all that it had seen.
 pub fn Stamp.event(edit self) fails EventError {
   claim every point: Point { @owns(point) == (old self).owns(point) }

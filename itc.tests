@@ -80,3 +80,23 @@ test "a run that's worked by hand ends with the seed's shape again" {
   a.join(edit d)
   expect "{a}" == "(1, 2)"
 }
+
+test "stamps that are forked together divide the interval evenly" {
+  var stamp = Stamp.seed()
+  forks = stamp.fork_many(3)
+  expect "{stamp}" == "(((1, 0), 0), 0)"
+  expect forks.map(fork => "{fork}") == ["((0, (1, 0)), 0)", "(((0, 1), 0), 0)", "((0, (0, 1)), 0)"]
+}
+
+test "any number of them are small, can record events and join back into the whole" {
+  count = each(0, 1, 2, 6, 7, 8, 1000)
+  var stamp = Stamp.seed()
+  var forks = stamp.fork_many(count)
+  for edit fork in forks {
+    expect fork.encode().size <= 4
+    fork.event()
+    stamp.join(edit fork)
+  }
+
+  expect stamp.owns_all()
+}
