@@ -93,6 +93,14 @@ pub fn World.observe(edit self, i: Size, k: Size) {
   @replicas[i].seen.add_all(@kept[k].seen)
 }
 
+// Keeps the merge of two kept versions.
+pub fn World.merge(edit self, j: Size, k: Size) {
+  require j < @kept.size, k < @kept.size
+
+  version = @kept[j].version.merged(@kept[k].version)
+  @kept.push(Snapshot { version, seen: @kept[j].seen.union(@kept[k].seen) })
+}
+
 // A copy is lost without being joined.
 pub fn World.discard(edit self, i: Size) {
   require i < @replicas.size
