@@ -152,9 +152,7 @@ pub proof fn same_counts_make_same_tree(a: Counts, b: Counts) {
 
   claim a == b
 
-  if a is :flat(_) and b is :flat(_) {
-    prove a.at(:start) == b.at(:start)
-  } else {
+  if a is not :flat(_) or b is not :flat(_) {
     prove every point: Point { a.left().at(point) == b.left().at(point) } by {
       prove a.at(:left(point)) == b.at(:left(point))
     }

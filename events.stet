@@ -66,8 +66,6 @@ fn filled(share: Share, before: Counts) -> Counts {
     if other.is_simplest() and stays_within(share, before, other) {
       result.leaves() <= other.leaves()
     }
-  } by {
-    look_at_halves(share, before, other)
   }
 
   claim if result == before { is_full(share, before) }

@@ -30,8 +30,9 @@ pub proof fn versions_compare_truly(world: World, i: Size, j: Size) {
   spec b = world.kept[j]
   claim a.version.compare(b.version) == order_of(b.seen.has_all(a.seen), a.seen.has_all(b.seen))
 
+  // Each direction of the comparison matches that direction of inclusion.
   within_means_seen(a.version, a.seen, b.version, b.seen, world.events)
-  within_means_seen(b.version, b.seen, a.version, a.seen, world.events)
+  within_means_seen(b.version, b.seen, a.version, a.seen, world.events)  // The other way.
 }
 
 pub proof fn stamps_compare_truly(world: World, i: Size, j: Size) {
@@ -41,7 +42,10 @@ pub proof fn stamps_compare_truly(world: World, i: Size, j: Size) {
   spec b = world.replicas[j]
   claim a.stamp.compare(b.stamp) == order_of(b.seen.has_all(a.seen), a.seen.has_all(b.seen))
 
+  // Each direction of the comparison matches that direction of inclusion.
   within_means_seen(a.stamp.version, a.seen, b.stamp.version, b.seen, world.events)
+
+  // The other way.
   within_means_seen(b.stamp.version, b.seen, a.stamp.version, a.seen, world.events)
 }
 

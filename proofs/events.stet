@@ -49,7 +49,6 @@ proof fn look_at_halves(share: Share, before: Counts, other: Counts) {
     :nothing => counts.same_counts_make_same_tree(other, before)
     :whole => {}
     :split(left, right) => {
-      prove other.at(share.unowned_point()) == before.at(share.unowned_point())
       prove every point: Point {
         may_become(left.owns(point), before.left().at(point), other.left().at(point))
       } by {
