@@ -2,9 +2,13 @@
 
 ## Open questions
 - **Which bytes?** SPEC.md asks for a compact encoding and names none. The package uses the bit
-  layout of the paper that introduced these clocks (Almeida, Baquero and Fonte, 2008).
+  layout of the paper that introduced these clocks (Almeida, Baquero and Fonte, 2008), written from
+  memory. encoding.stet sets it out. Check it before exchanging bytes with another implementation.
 - **What is "the cheapest place"?** It's taken to be the one that adds the fewest nodes to the tree,
   then the one nearest the root, and then the one on the right.
+- **How deep may a stamp be?** SPEC.md gives no limit, so `fork` has none. `decode` needs one to
+  protect the stack, and its default is 10,000 levels. A deeper stamp can be encoded, and only reads
+  back if the caller passes a larger `depth_limit`.
 
 ## Rules that must always hold
 1. A comparison says before, after, equal or concurrent exactly as the true history does.
@@ -13,3 +17,14 @@
 4. An event raises a count in the part that its stamp owns, and changes none outside it.
 5. A stamp is always in its simplest form, and an event leaves the smallest tree that it can.
 6. A stamp that's encoded and decoded is the same stamp, and bad bytes never crash the reader.
+
+## Other rules
+- Forking, joining and observing aren't events, so a new fork compares as equal to its parent.
+- A comparison looks only at history, and not at ownership.
+- A count isn't a number of events, since an event may raise one by more than 1.
+- The stamp that's forked keeps the left part of what's divided.
+- A stamp that was joined into another keeps its history and owns nothing. It can still observe, be
+  compared and be encoded, and a fork of it owns nothing too.
+- Bytes that hold a tree that isn't in its simplest form are accepted, and simplified.
+- The bytes have no checksum, and don't say whether they're a stamp or a version, so damaged bytes
+  may decode as a different value.

@@ -1,3 +1,64 @@
 # itc
+Interval tree clocks for Stet programs. They tell you whether one copy of something is **before**, **after**, **equal** to or **concurrent** with another, where copies come and go freely. Nobody hands out names, and stamps shrink again as copies rejoin.
 
-Interval tree clocks, which track causality among copies that come and go. SPEC.md has the brief.
+Add the package with `stet add PATH_TO_THIS_FOLDER clocks/itc`, and then:
+
+```stet
+import clocks/itc { Stamp, Version }
+
+fn main() {
+  var laptop = Stamp.seed()
+  var phone = laptop.fork()
+  laptop.event()
+  phone.event()
+  Console.print("{laptop.compare(phone)}")  // concurrent
+
+  message = laptop.version.encode()  // 1 byte
+  phone.observe(Version.decode(message))
+  Console.print("{laptop.compare(phone)}")  // before
+
+  laptop.join(edit phone)
+  Console.print("{laptop}")  // (1, 1), which owns everything and has a single count
+}
+```
+
+demo/main.stet keeps a shopping list on three devices, and shows their stamps as they change. Build it with `stet build demo/main.stet -o tmp/demo`.
+
+## The calls
+A `Stamp` belongs to one copy. It owns part of an interval, and has a `version`, which is a tree of event counts over the whole interval. The compiler won't let you duplicate a Stamp. A `Version` owns nothing, so you can copy it, store it and send it.
+
+| Call | What it does |
+|-|-|
+| `Stamp.seed()` | Makes the first stamp, which owns everything. |
+| `stamp.fork()` | Returns a stamp for a new copy, with some of this one's ownership. |
+| `stamp.fork_many(n)` | Returns n of them, far smaller than n calls of `fork` would make. |
+| `stamp.event()` | Records a change. It fails with an `EventError` if the stamp owns nothing. |
+| `stamp.observe(version)` | Takes in the history of a copy that carries on. |
+| `stamp.join(edit other)` | Takes in the other's history and all its ownership, or fails with `Overlap`. |
+| `a.compare(b)` | Returns the `Order` of two stamps, or of two versions. |
+| `stamp.owns_any()`, `stamp.owns_all()` | Say whether it owns something, and everything. |
+| `Version.empty()`, `a.merged(b)` | Return the version with no events, and the one with the events of both. |
+| `x.encode()`, `Stamp.decode(bytes)`, `Version.decode(bytes)` | Write and read bytes. Reading fails with a `DecodeError`. |
+| `"{x}"` | Prints the notation of the paper *Interval Tree Clocks* (Almeida, Baquero and Fonte, 2008). |
+
+## What's up to you
+- **Use one seed** for each thing that's copied. Comparing stamps from different seeds means nothing.
+- **Use a stamp's bytes once.** A decoded stamp replaces the one that was encoded. If you decode it twice, or restore a save from before a fork, a join or an event that others have heard of, two events can get the same version. So save a stamp before you send out its version or a fork of it.
+- **Join a copy's stamp back when you discard the copy.** Comparisons stay right if you don't, but its share is lost, and the other stamps can't simplify there.
+- **Don't fork one stamp without end.** Each fork that's still out can add a level. `decode` refuses trees over 10,000 levels deep unless you pass a larger `depth_limit`, and somewhere past 40,000 a call runs out of stack and panics.
+
+Calls take time in proportion to the trees' sizes, at most. A seed is 1 byte, and each of 1,000 stamps from `fork_many` is at most 4. Among 16 copies, after 100,000 random forks, events and joins, the largest stamp was 165 bytes.
+
+## What's proved
+- After any sequence of forks, events, joins, observations, merges and lost copies from one seed, two stamps or versions compare exactly as the sets of events that they've seen do. No two of those stamps overlap, so joining them never fails (proved.stet).
+- A fork divides a stamp's ownership without losing or sharing any, and if it owned something, both stamps do. A join hands all of it over.
+- A join fails exactly when the stamps overlap. A refused join or event changes nothing.
+- An event raises a count that its stamp owns, lowers none, and changes no others. No other such change leaves a tree with fewer nodes. It fails only if the stamp owns nothing, or all its counts are at 2^63 - 1.
+- Every stamp and version is in its simplest form, even a decoded one, and two versions compare as equal exactly when they're `==`.
+- The decoder's arithmetic never overflows, whatever bytes it's given.
+
+## What's only tested
+- Decoding undoes encoding, and bytes that are cut short, have data left over or nest too deeply are refused.
+- The bytes, the printed text and the choice among equally small trees match a plain copy of the paper's equations (tests/paper.tests). No other implementation was at hand to compare with.
+- `fork_many` divides the ownership evenly and loses none. That it returns n stamps with the same history is proved.
+- 100,000 copies at once work, and 10,000 levels fit on the stack (test/large.stet).
