@@ -51,7 +51,7 @@ Calls take time in proportion to the trees' sizes, at most. A seed is 1 byte, an
 
 ## What's proved
 - After any sequence of forks, events, joins, observations, merges and lost copies from one seed, two stamps or versions compare exactly as the sets of events that they've seen do. No two of those stamps overlap, so joining them never fails (proved.stet).
-- A fork divides a stamp's ownership without losing or sharing any, and if it owned something, both stamps do. A join hands all of it over.
+- `fork` and `fork_many` divide a stamp's ownership without losing or sharing any, and if it owned something, all the stamps do. `fork_many(n)` returns n stamps with the same history. A join hands all of it over.
 - A join fails exactly when the stamps overlap. A refused join or event changes nothing.
 - An event raises a count that its stamp owns, lowers none, and changes no others. No other such change leaves a tree with fewer nodes. It fails only if the stamp owns nothing, or all its counts are at 2^63 - 1.
 - Every stamp and version is in its simplest form, even a decoded one, and two versions compare as equal exactly when they're `==`.
@@ -60,5 +60,5 @@ Calls take time in proportion to the trees' sizes, at most. A seed is 1 byte, an
 ## What's only tested
 - Decoding undoes encoding, and bytes that are cut short, have data left over or nest too deeply are refused.
 - The bytes, the printed text and the choice among equally small trees match a plain copy of the paper's equations (tests/paper.tests). No other implementation was at hand to compare with.
-- `fork_many` divides the ownership evenly and loses none. That it returns n stamps with the same history is proved.
+- `fork_many` of a seed leaves no stamp with more than twice another's share. The shares aren't always equal: `fork_many(2)` leaves a quarter, a half and a quarter.
 - 100,000 copies at once work, and 10,000 levels fit on the stack (test/large.stet).

@@ -129,12 +129,19 @@ pub fn Stamp.fork(edit self) -> Stamp {
 pub fn Stamp.fork_many(edit self, count: Size) -> List<Stamp> {
   claim result.size == count
   claim @version == old @version and every stamp in result { stamp.version == @version }
+  claim (old self).is_divided_among(self, result)
+  claim @owns_any() == (old self).owns_any()
+  claim every stamp in result { stamp.owns_any() == @owns_any() }
 
   var forks = List<Stamp>()
   while forks.size < count {
+    invariant (old self).is_divided_among(self, forks)
+
     earlier = forks.size
     forks.push(@fork())
     for i in 0..min(earlier, count - forks.size) {
+      invariant (old self).is_divided_among(self, forks)
+
       stamp = forks[i].fork()
       forks.push(stamp)
     }
@@ -270,6 +277,17 @@ pub spec fn Stamp.owns(self, point: Point) -> Bool { @share.owns(point) }
 
 pub spec fn Stamp.overlaps(self, other: Stamp) -> Bool {
   any point: Point { @owns(point) and other.owns(point) }
+}
+
+// Whether `kept` and the forks own just what this stamp does, and no two of them overlap.
+pub spec fn Stamp.is_divided_among(self, kept: Stamp, forks: [Stamp]) -> Bool {
+  (every point: Point {
+    @owns(point) == (kept.owns(point) or any fork in forks { fork.owns(point) })
+  })
+    and (every fork in forks { not kept.overlaps(fork) })
+    and every i, a in forks {
+      every j, b in forks { i == j or not a.overlaps(b) }
+    }
 }
 
 // Whether `next` raises some count that the stamp owns, lowers none, and changes no others.

@@ -1,3 +1,12 @@
+// How much of the interval a share owns.
+fn fraction(share: Share) -> F64 {
+  match share {
+    :nothing => 0.0
+    :whole => 1.0
+    :split(left, right) => (fraction(left) + fraction(right)) / 2.0
+  }
+}
+
 test "copies that change apart are concurrent until one hears from the other" {
   var laptop = Stamp.seed()
   var phone = laptop.fork()
@@ -81,11 +90,27 @@ test "a run that's worked by hand ends with the seed's shape again" {
   expect "{a}" == "(1, 2)"
 }
 
-test "stamps that are forked together divide the interval evenly" {
+test "three forks of a seed leave four quarters" {
   var stamp = Stamp.seed()
   forks = stamp.fork_many(3)
   expect "{stamp}" == "(((1, 0), 0), 0)"
   expect forks.map(fork => "{fork}") == ["((0, (1, 0)), 0)", "(((0, 1), 0), 0)", "((0, (0, 1)), 0)"]
+}
+
+test "two forks of a seed leave a quarter, a half and a quarter" {
+  var stamp = Stamp.seed()
+  forks = stamp.fork_many(2)
+  expect fraction(stamp.share) == 0.25
+  expect forks.map(fork => fraction(fork.share)) == [0.5, 0.25]
+}
+
+test "no fork of a seed owns more than twice as much as another" {
+  var stamp = Stamp.seed()
+  var stamps = stamp.fork_many(each(0..=130))
+  stamps.push(stamp)
+  fractions = stamps.map(fork => fraction(fork.share))
+  expect fractions.sum() == 1.0
+  expect fractions.all(a => fractions.all(b => a <= 2.0 * b))
 }
 
 test "any number of them are small, can record events and join back into the whole" {

@@ -62,6 +62,24 @@ pub fn World.fork(edit self, i: Size) {
   @replicas.push(Replica { stamp, seen: @replicas[i].seen })
 }
 
+pub fn World.fork_many(edit self, i: Size, count: Size) {
+  require i < @replicas.size
+
+  seen = @replicas[i].seen
+  forks = @replicas[i].stamp.fork_many(count)
+  spec before = @replicas
+  spec all = forks
+  for at, stamp in take forks {
+    invariant @replicas.size == before.size + at
+    invariant every j in 0..before.size { identical(@replicas[j], before[j]) }
+    invariant every j in before.size..@replicas.size {
+      identical(@replicas[j].stamp, all[j - before.size]) and identical(@replicas[j].seen, seen)
+    }
+
+    @replicas.push(Replica { stamp, seen })
+  }
+}
+
 pub fn World.event(edit self, i: Size) {
   require i < @replicas.size
 
