@@ -50,7 +50,7 @@ A `Stamp` belongs to one copy. It owns part of an interval, and has a `version`,
 Calls take time in proportion to the trees' sizes, at most. A seed is 1 byte, and each of 1,000 stamps from `fork_many` is at most 4. Among 16 copies, after 100,000 random forks, events and joins, the largest stamp was 165 bytes.
 
 ## What's proved
-- After any sequence of forks, events, joins, observations, merges and lost copies from one seed, two stamps or versions compare exactly as the sets of events that they've seen do. No two of those stamps overlap, so joining them never fails (proved.stet).
+- After any sequence of forks, events, joins, observations, merges and lost copies from one seed, two stamps or versions compare exactly as the sets of events that they've seen do. No two of those stamps overlap, so joining them never fails. Only a lost copy loses ownership, so a stamp that all the others were joined into owns everything (proved.stet).
 - `fork` and `fork_many` divide a stamp's ownership without losing or sharing any, and if it owned something, all the stamps do. `fork_many(n)` returns n stamps with the same history. A join hands all of it over.
 - A join fails exactly when the stamps overlap. A refused join or event changes nothing.
 - An event raises a count that its stamp owns, lowers none, and changes no others. No other such change leaves a tree with fewer nodes. It fails only if the stamp owns nothing, or all its counts are at 2^63 - 1.

@@ -11,13 +11,23 @@ data Snapshot { version: Version, seen: Set<Int> }
 type Replica { stamp: Stamp, seen: Set<Int> }
 data Event { before: Version, after: Version }
 
-pub type World { replicas: List<Replica>, kept: List<Snapshot>, events: List<Event> }
+// `lost` has the stamps of the copies that were discarded without being joined.
+pub type World {
+  replicas: List<Replica>,
+  lost: List<Stamp>,
+  kept: List<Snapshot>,
+  events: List<Event>,
+}
   claim every event in @events { not event.after.is_within(event.before) }
   claim every snapshot in @kept { is_exact(snapshot.version, snapshot.seen, @events) }
   claim every replica in @replicas { is_exact(replica.stamp.version, replica.seen, @events) }
   claim every replica in @replicas { is_ahead_where_owned(replica.stamp, @events) }
   claim every i, a in @replicas {
     every j, b in @replicas { i == j or not a.stamp.overlaps(b.stamp) }
+  }
+  claim every point: Point {
+    (any replica in @replicas { replica.stamp.owns(point) })
+      or any stamp in @lost { stamp.owns(point) }
   }
 
 // ## The laws
@@ -49,10 +59,19 @@ pub proof fn stamps_compare_truly(world: World, i: Size, j: Size) {
   within_means_seen(b.stamp.version, b.seen, a.stamp.version, a.seen, world.events)
 }
 
+// Once every other stamp has been joined away, the one that's left owns the whole interval.
+pub proof fn last_owner_has_everything(world: World, i: Size) {
+  require i < world.replicas.size
+  require every j, other in world.replicas { i == j or not other.stamp.owns_any() }
+  require every stamp in world.lost { not stamp.owns_any() }
+
+  claim world.replicas[i].stamp.owns_all()
+}
+
 // ## What copies can do
 
 pub fn World.new() -> World {
-  World { replicas: [Replica { stamp: Stamp.seed(), seen: Set() }], kept: [], events: [] }
+  World { replicas: [Replica { stamp: Stamp.seed(), seen: Set() }], lost: [], kept: [], events: [] }
 }
 
 pub fn World.fork(edit self, i: Size) {
@@ -127,7 +146,7 @@ pub fn World.merge(edit self, j: Size, k: Size) {
 pub fn World.discard(edit self, i: Size) {
   require i < @replicas.size
 
-  _ = @replicas.swap_remove(i)
+  @lost.push(@replicas.swap_remove(i).stamp)
 }
 
 // ## Why they hold
