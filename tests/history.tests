@@ -9,8 +9,25 @@ type Replica { stamp: Stamp, seen: Set<Int> }
 // `past` has every version that any copy has held, and each is a message that may arrive late.
 type World { replicas: List<Replica>, past: List<Snapshot> = [], events: Int = 0 }
 
-// Each number picks one of the copies, or one of the past versions.
-type Step = fork(u8) | event(u8) | join(u8, u8) | observe(u8, u8)
+type Few = Int where 0 <= it <= 5
+
+// Each u8 picks one of the copies, or one of the past versions. `receive` observes a version that
+// was sent as bytes, and `restart` saves a stamp and carries on with the one that's read back.
+type Step =
+  | fork(u8)
+  | fork_many(u8, Few)
+  | event(u8)
+  | join(u8, u8)
+  | observe(u8, u8)
+  | receive(u8, u8)
+  | restart(u8)
+
+fn Step.pick(self) -> u8 {
+  match self {
+    :fork(pick) | :event(pick) | :restart(pick) => pick
+    :fork_many(pick, _) | :join(pick, _) | :observe(pick, _) | :receive(pick, _) => pick
+  }
+}
 
 fn true_order(a: Set<Int>, b: Set<Int>) -> Order {
   if a == b { return :equal }
@@ -26,10 +43,13 @@ fn World.new() -> World {
 
 // Returns the copy that the step changed.
 fn World.apply(edit self, step: Step) -> Replica {
-  (:fork(pick) | :event(pick) | :join(pick, _) | :observe(pick, _)) = step
-  var replica = @replicas.swap_remove(Int(pick) % @replicas.size)
+  var replica = @replicas.swap_remove(Int(step.pick()) % @replicas.size)
   match step {
     :fork(_) => @replicas.push(Replica { stamp: replica.stamp.fork(), seen: replica.seen })
+    :fork_many(_, count) => {
+      forks = replica.stamp.fork_many(count)
+      for stamp in take forks { @replicas.push(Replica { stamp, seen: replica.seen }) }
+    }
     :event(_) => {
       replica.stamp.event()
       replica.seen.add(@events)
@@ -40,11 +60,15 @@ fn World.apply(edit self, step: Step) -> Replica {
       replica.stamp.join(edit leaving.stamp)
       replica.seen.add_all(leaving.seen)
     }
-    :observe(_, age) => {
+    :observe(_, age) | :receive(_, age) => {
       message = @past[@past.size - 1 - Int(age) % @past.size]
-      replica.stamp.observe(message.version)
+      sent = message.version
+      replica.stamp.observe(
+        if step is :receive(_, _) { Version.decode(sent.encode()) } else { sent }
+      )
       replica.seen.add_all(message.seen)
     }
+    :restart(_) => replica.stamp = Stamp.decode(replica.stamp.encode())
   }
 
   replica
@@ -83,6 +107,20 @@ test "they still agree in a long run with many copies" (seed: u64) {
       2 => :join(a, b)
       3..=6 => :event(a)
       else => :observe(a, b)
+    }
+  }))
+}
+
+test "they still agree when stamps are saved and restored, and versions are sent" (seed: u64) {
+  var rng = random.new(seed)
+  check_run(List.filled_by(200, _ => {
+    (a, b) = (u8(rng.below(256)), u8(rng.below(32)))
+    match rng.below(12) {
+      0 => Step.fork_many(a, rng.below(6))
+      1..=2 => :join(a, b)
+      3..=6 => :event(a)
+      7..=8 => :receive(a, b)
+      else => :restart(a)
     }
   }))
 }
