@@ -18,6 +18,12 @@ import ./shares { Share }
 const narrowest = 2
 const widest = 63
 
+// Trees are walked by recursion, so without a limit a small message from outside could use up the
+// stack. This many levels take about a sixth of a native program's.
+pub const max_levels = 10_000
+
+type Levels = Int where 0 <= it <= max_levels
+
 // ## Writing
 
 pub fn write_share(edit out: bits.Writer, share: Share) {
@@ -74,7 +80,7 @@ fn write_number(edit out: bits.Writer, number: Count) {
 
 // ## Reading
 
-// `too_deep` holds the limit that was passed.
+// `too_deep` holds the limit that applied.
 pub type DecodeError = truncated | trailing_data | malformed | count_too_large | too_deep(Size)
 
 pub DecodeError is Shown {
@@ -91,13 +97,13 @@ pub DecodeError is Shown {
 
 // A tree that wasn't written in its simplest form has only one meaning, so it's read and
 // simplified.
-pub type Reader { input: bits.Reader, depth_limit: Size }
+pub type Reader { input: bits.Reader, depth_limit: Levels }
 
 pub fn Reader.new(bytes: [u8], depth_limit: Size) -> Reader {
-  Reader { input: bits.reader(bytes), depth_limit }
+  Reader { input: bits.reader(bytes), depth_limit: min(depth_limit, max_levels) }
 }
 
-// allow(deep-input): the caller's depth_limit bounds it.
+// allow(deep-input): max_levels bounds it.
 pub fn Reader.share(edit self, depth: Int = 0) -> Share fails DecodeError {
   decreases @depth_limit - depth
 
@@ -116,7 +122,7 @@ pub fn Reader.share(edit self, depth: Int = 0) -> Share fails DecodeError {
   shares.of_halves(left, right)
 }
 
-// allow(deep-input): the caller's depth_limit bounds it.
+// allow(deep-input): max_levels bounds it.
 pub fn Reader.counts(edit self, base: Count = 0, depth: Int = 0) -> Counts fails DecodeError {
   decreases @depth_limit - depth
 
@@ -152,6 +158,8 @@ pub fn Reader.finish(edit self) fails DecodeError {
 fn Reader.count_above(edit self, base: Count) -> Count fails DecodeError {
   var total = i128(base), width = narrowest
   while @flag() {
+    invariant total == base + (1 << width) - (1 << narrowest)
+
     if width == widest { fail :count_too_large }
     total += i128(1 << width)
     width += 1

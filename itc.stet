@@ -219,9 +219,8 @@ pub fn Stamp.owns_all(self) -> Bool {
 
 pub type DecodeError = encoding.DecodeError
 
-// Trees are walked by recursion, so without a limit a small message from outside could use up the
-// stack. A fork deepens a stamp by at most one level.
-pub const default_depth_limit = 10_000
+// A caller with a small stack can pass a lower `depth_limit`. A higher one counts as this.
+pub const default_depth_limit = encoding.max_levels
 
 // Equal versions have the same bytes.
 pub fn Version.encode(self) -> List<u8> {
@@ -232,6 +231,9 @@ pub fn Version.encode(self) -> List<u8> {
 
 pub fn Version.decode(bytes: [u8], depth_limit: Size = default_depth_limit) -> Version
     fails DecodeError {
+  claim never panics except ["deep recursion"]
+  claim terminates
+
   var input = encoding.Reader.new(bytes, depth_limit)
   version = Version { counts: input.counts() }
   input.finish()
@@ -251,6 +253,9 @@ pub fn Stamp.encode(self) -> List<u8> {
 // different events could get the same version.
 pub fn Stamp.decode(bytes: [u8], depth_limit: Size = default_depth_limit) -> Stamp
     fails DecodeError {
+  claim never panics except ["deep recursion"]
+  claim terminates
+
   var input = encoding.Reader.new(bytes, depth_limit)
   share = input.share()
   version = Version { counts: input.counts() }

@@ -83,6 +83,12 @@ test "endless nesting is refused by default" {
   expect Version.decode(List.filled(1_000_000, u8(0))) fails :too_deep(10_000)
 }
 
+test "endless nesting is refused whatever limit is passed" {
+  limit = each(10_001, 100_000_000, 1 << 56)
+  expect Stamp.decode(List.filled(1_000_000, u8(0xff)), limit) fails :too_deep(10_000)
+  expect Version.decode(List.filled(1_000_000, u8(0)), limit) fails :too_deep(10_000)
+}
+
 test "any bytes are refused, or give a stamp that reads back the same" (bytes: List<u8>) {
   for size in 0..=bytes.size {
     stamp = Stamp.decode(bytes[..size]) catch _ { continue }
