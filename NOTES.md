@@ -6,9 +6,11 @@
   memory. encoding.stet sets it out. Check it before exchanging bytes with another implementation.
 - **What is "the cheapest place"?** It's taken to be the one that adds the fewest nodes to the tree,
   then the one nearest the root, and then the one on the right.
-- **How deep may a stamp be?** SPEC.md gives no limit, so `fork` has none. `decode` needs one to
-  protect the stack, and its default is 10,000 levels. A deeper stamp can be encoded, and only reads
-  back if the caller passes a larger `depth_limit`.
+- **How deep may a stamp be?** SPEC.md gives no limit, but `decode` needs one to protect the stack,
+  and rule 6 only holds if `fork` has the same one. It's `max_levels`, which is 10,000. A fork that
+  would go deeper fails, and a larger `depth_limit` counts as 10,000, so a deeper stamp that was
+  saved before `fork` had its limit can't be read. A native program's stack runs out between 65,000
+  and 70,000 levels, so there's room to raise the limit if any such stamp exists.
 
 ## Rules that must always hold
 1. A comparison says before, after, equal or concurrent exactly as the true history does.

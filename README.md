@@ -30,8 +30,8 @@ A `Stamp` belongs to one copy. It owns part of an interval, and has a `version`,
 | Call | What it does |
 |-|-|
 | `Stamp.seed()` | Makes the first stamp, which owns everything. |
-| `stamp.fork()` | Returns a stamp for a new copy, with some of this one's ownership. |
-| `stamp.fork_many(n)` | Returns n of them, far smaller than n calls of `fork` would make. |
+| `stamp.fork()` | Returns a stamp for a new copy, with some of this one's ownership, or fails with `ForkLimit`. |
+| `stamp.fork_many(n)` | Returns n of them, far smaller than n calls of `fork` would make. If it fails, it makes none. |
 | `stamp.event()` | Records a change. It fails with an `EventError` if the stamp owns nothing. |
 | `stamp.observe(version)` | Takes in the history of a copy that carries on. |
 | `stamp.join(edit other)` | Takes in the other's history and all its ownership, or fails with `Overlap`. |
@@ -45,7 +45,7 @@ A `Stamp` belongs to one copy. It owns part of an interval, and has a `version`,
 - **Use one seed** for each thing that's copied. Comparing stamps from different seeds means nothing.
 - **Use a stamp's bytes once.** A decoded stamp replaces the one that was encoded. If you decode it twice, or restore a save from before a fork, a join or an event that others have heard of, two events can get the same version. So save a stamp before you send out its version or a fork of it.
 - **Join a copy's stamp back when you discard the copy.** Comparisons stay right if you don't, but its share is lost, and the other stamps can't simplify there.
-- **Don't fork one stamp without end.** Each fork that's still out can add a level. `decode` refuses trees over 10,000 levels deep unless you pass a larger `depth_limit`, and somewhere past 40,000 a call runs out of stack and panics.
+- **Don't fork one stamp without end.** Each fork that's still out can add a level. A fork that would make a stamp deeper than `max_levels`, which is 10,000, fails with `ForkLimit`, and `decode` refuses a deeper tree. Its `depth_limit` can lower that limit, but can't raise it.
 
 Calls take time in proportion to the trees' sizes, at most. A seed is 1 byte, and each of 1,000 stamps from `fork_many` is at most 4. Among 16 copies, after 100,000 random forks, events and joins, the largest stamp was 165 bytes.
 

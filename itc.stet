@@ -21,6 +21,10 @@ pub type Point = points.Point
 // `concurrent` if each has an event that the other lacks.
 pub type Order = before | after | equal | concurrent
 
+// The deepest that a stamp or a version can be. `fork` goes no further, so `decode` can read
+// whatever `encode` writes.
+pub const max_levels = encoding.max_levels
+
 // ## Versions
 
 // The events that a stamp had seen at some moment. It owns nothing, so it's safe to copy, to store
@@ -88,6 +92,15 @@ pub Overlap is Shown {
   fn text(self) -> Text { "the stamps own overlapping parts of the interval" }
 }
 
+// A stamp's part of the interval has been halved `max_levels` times, and can't be divided again.
+pub data ForkLimit {}
+
+pub ForkLimit is Shown {
+  fn text(self) -> Text {
+    "the fork would make a stamp deeper than {max_levels} levels"
+  }
+}
+
 pub type EventError = owns_nothing | count_limit
 
 pub EventError is Shown {
@@ -109,15 +122,26 @@ pub fn Stamp.seed() -> Stamp {
 
 // Returns a stamp for a new copy, which has the same history and takes some of this one's
 // ownership.
-pub fn Stamp.fork(edit self) -> Stamp {
-  claim @version == old @version and result.version == @version
-  claim every point: Point {
-    (old self).owns(point) == (@owns(point) or result.owns(point))
+pub fn Stamp.fork(edit self) -> Stamp fails ForkLimit {
+  claim fails == (old self).is_too_small_to_fork()
+  claim if fails { identical(self, old self) }
+  claim if succeeds { @version == old @version and result.version == @version }
+  claim if succeeds {
+    every point: Point {
+      (old self).owns(point) == (@owns(point) or result.owns(point))
+    }
   }
 
-  claim not @overlaps(result)
-  claim @owns_any() == (old self).owns_any() and result.owns_any() == @owns_any()
+  claim if succeeds { not @overlaps(result) }
+  claim if succeeds {
+    @owns_any() == (old self).owns_any() and result.owns_any() == @owns_any()
+  }
 
+  claim if succeeds {
+    max(@share_depth(), result.share_depth()) <= (old self).share_depth() + 1
+  }
+
+  if @share.piece_depth() == max_levels { fail ForkLimit {} }
   (kept, given) = @share.divided()
   @share = kept
   Stamp { share: given, version: @version }
@@ -126,27 +150,52 @@ pub fn Stamp.fork(edit self) -> Stamp {
 // Returns stamps for `count` new copies. Forking one stamp that many times would make the last of
 // them `count` levels deeper, so this forks every stamp in each round, for about log2(count)
 // levels.
-pub fn Stamp.fork_many(edit self, count: Size) -> List<Stamp> {
-  claim result.size == count
-  claim @version == old @version and every stamp in result { stamp.version == @version }
-  claim (old self).is_divided_among(self, result)
-  claim @owns_any() == (old self).owns_any()
-  claim every stamp in result { stamp.owns_any() == @owns_any() }
+pub fn Stamp.fork_many(edit self, count: Size) -> List<Stamp> fails ForkLimit {
+  spec deepest = (old self).share_depth() + rounds_for(count)
 
-  var forks = List<Stamp>()
+  claim if deepest <= max_levels { succeeds }
+  claim if fails { identical(self, old self) }
+  claim @version == old @version and @owns_any() == (old self).owns_any()
+  claim if succeeds {
+    result.size == count and (old self).is_divided_among(self, result)
+  }
+
+  claim if succeeds {
+    every stamp in result {
+      stamp.version == @version and stamp.owns_any() == @owns_any()
+    }
+  }
+
+  claim if succeeds {
+    @share_depth() <= deepest and every stamp in result { stamp.share_depth() <= deepest }
+  }
+
+  // A later round may be refused, so this stamp isn't changed until they're all done.
+  var kept = Stamp { share: copy @share, version: copy @version }, forks = List<Stamp>()
+  spec var rounds = 0
   while forks.size < count {
-    invariant (old self).is_divided_among(self, forks)
+    invariant @is_divided_among(kept, forks)
+    invariant 0 <= rounds <= rounds_for(count) and forks.size == min((1 << rounds) - 1, count)
+    invariant kept.share_depth() <= @share_depth() + rounds
+    invariant every stamp in forks { stamp.share_depth() <= @share_depth() + rounds }
 
     earlier = forks.size
-    forks.push(@fork())
+    forks.push(kept.fork())
     for i in 0..min(earlier, count - forks.size) {
-      invariant (old self).is_divided_among(self, forks)
+      invariant @is_divided_among(kept, forks)
+      invariant forks.size == earlier + 1 + i
+      invariant every j, stamp in forks {
+        stamp.share_depth() <= @share_depth() + rounds + if i <= j < earlier { 0 } else { 1 }
+      }
 
       stamp = forks[i].fork()
       forks.push(stamp)
     }
+
+    spec rounds += 1
   }
 
+  @share = kept.share
   forks
 }
 
@@ -220,7 +269,7 @@ pub fn Stamp.owns_all(self) -> Bool {
 pub type DecodeError = encoding.DecodeError
 
 // A caller with a small stack can pass a lower `depth_limit`. A higher one counts as this.
-pub const default_depth_limit = encoding.max_levels
+pub const default_depth_limit = max_levels
 
 // Equal versions have the same bytes.
 pub fn Version.encode(self) -> List<u8> {
@@ -282,6 +331,19 @@ pub spec fn Stamp.owns(self, point: Point) -> Bool { @share.owns(point) }
 
 pub spec fn Stamp.overlaps(self, other: Stamp) -> Bool {
   any point: Point { @owns(point) and other.owns(point) }
+}
+
+pub spec fn Stamp.share_depth(self) -> Int { @share.depth() }
+
+pub spec fn Stamp.is_too_small_to_fork(self) -> Bool {
+  @share.is_one_piece() and @share.depth() == max_levels
+}
+
+// How many times one stamp has to be doubled to make `count` more.
+pub spec fn rounds_for(count: Int) -> Int {
+  claim result >= 0 and count < 1 << result
+
+  if count <= 0 { 0 } else { 1 + rounds_for(count / 2) }
 }
 
 // Whether `kept` and the forks own just what this stamp does, and no two of them overlap.

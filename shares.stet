@@ -26,6 +26,38 @@ pub spec fn Share.is_simplest(self) -> Bool {
     and not (left is :whole and right is :whole)
 }
 
+// How many splits there are above the deepest leaf.
+pub spec fn Share.depth(self) -> Int {
+  claim result >= 0
+
+  if self is :split(left, right) { 1 + max(left.depth(), right.depth()) } else { 0 }
+}
+
+// Whether just one of the tree's leaves is owned.
+pub spec fn Share.is_one_piece(self) -> Bool {
+  match self {
+    :whole => true
+    :split(:nothing, half) | :split(half, :nothing) => half.is_one_piece()
+    :nothing | :split(_, _) => false
+  }
+}
+
+// The depth of a share that's in one piece, which is the only kind that dividing makes deeper.
+pub fn Share.piece_depth(self) -> Int? {
+  claim (result is not none) == @is_one_piece()
+  claim if result is some(depth) { depth == @depth() }
+
+  match self {
+    :whole => 0
+    :split(:nothing, half) | :split(half, :nothing) => {
+      var depth = try half.piece_depth()
+      depth += 1
+      depth
+    }
+    :nothing | :split(_, _) => none
+  }
+}
+
 // Puts two halves side by side, in the simplest form.
 pub fn of_halves(take left: Share, take right: Share) -> Share {
   claim every point: Point {
@@ -52,6 +84,12 @@ pub fn Share.divided(self) -> (Share, Share) {
   claim if @is_simplest() { result.0.is_simplest() and result.1.is_simplest() }
   claim if @is_simplest() and self is not :nothing {
     result.0 is not :nothing and result.1 is not :nothing
+  }
+
+  claim if @is_one_piece() {
+    result.0.depth() == @depth() + 1 and result.1.depth() == @depth() + 1
+  } else {
+    result.0.depth() <= @depth() and result.1.depth() <= @depth()
   }
 
   match self {

@@ -32,11 +32,13 @@ fn wide(copies: Size) -> Text {
   "{copies} copies at once, whose merged version has {gather(edit first, forks)} bytes"
 }
 
-// One stamp is forked until it's as deep as the decoder allows, and the forks are lost.
+// One stamp is forked until it's as deep as it can be, and the forks are lost.
 fn deep() -> Text {
   var stamp = Stamp.seed()
-  for _ in 1..itc.default_depth_limit { _ = stamp.fork() }
+  for _ in 1..itc.max_levels { _ = stamp.fork() }
   var sibling = stamp.fork()
+  has_forked = stamp.fork().owns_any() catch _ { false }
+  check(not has_forked, "a fork past the limit is refused")
   stamp.event()
   sibling.event()
   check(stamp.compare(sibling) == :concurrent, "deep siblings are concurrent")
@@ -47,7 +49,7 @@ fn deep() -> Text {
   restored.join(edit sibling)
   restored.event()
   check(restored.compare(stamp) == :after, "a deep join comes after its parts")
-  "{itc.default_depth_limit} levels deep, in a stamp of {bytes.size} bytes"
+  "{itc.max_levels} levels deep, in a stamp of {bytes.size} bytes"
 }
 
 // In each round one copy forks, one changes, and one joins another.
@@ -71,7 +73,9 @@ fn churn(rounds: Size) -> Text {
   "{rounds} copies come and go among {copies}, and the largest stamp has {largest} bytes"
 }
 
-fn timed(run: fn() -> Text fails Wrong | itc.DecodeError | itc.EventError | itc.Overlap) {
+fn timed(
+  run: fn() -> Text fails Wrong | itc.DecodeError | itc.EventError | itc.ForkLimit | itc.Overlap,
+) {
   start = Clock.monotonic()
   report = run()
   Console.print("{report}: {Clock.monotonic() - start}")

@@ -104,3 +104,39 @@ test "a stamp that's decoded twice can't be joined to itself" {
   stamp.join(edit first)
   expect stamp.join(edit second) fails itc.Overlap {}
 }
+
+// What's left of a seed after that many forks. Making them all would take seconds.
+fn forked(times: Size) -> Stamp { Stamp.decode(packed("{"10".repeat(times)} 001 1000")) }
+
+test "the deepest stamp that forks can make reads back, and one more fork is refused" {
+  var stamp = forked(9_999)
+  var sibling = stamp.fork()
+  stamp.event()
+  saved = stamp.encode()
+  expect "{Stamp.decode(saved)}" == "{stamp}"
+  expect Version.decode(stamp.version.encode()) == stamp.version
+
+  expect stamp.fork() fails itc.ForkLimit {}
+  expect sibling.fork() fails itc.ForkLimit {}
+  expect stamp.encode() == saved
+
+  stamp.join(edit sibling)
+  expect stamp.fork().owns_any()
+}
+
+test "forks that are refused in a later round take nothing from the stamp" {
+  var stamp = forked(9_998)
+  saved = stamp.encode()
+  expect stamp.fork_many(4) fails itc.ForkLimit {}
+  expect stamp.encode() == saved
+  expect stamp.fork_many(3).size == 3
+  expect stamp.fork_many(0).is_empty()
+}
+
+test "a stamp at the limit can still fork if it owns two pieces" {
+  var stamp = forked(9_998)
+  var quarters = stamp.fork_many(3)
+  stamp.join(edit quarters[2])
+  expect stamp.fork().owns_any()
+  expect stamp.fork() fails itc.ForkLimit {}
+}
