@@ -38,6 +38,13 @@ pub spec fn Counts.leaves(self) -> Int {
   if self is :split(_, left, right) { left.leaves() + right.leaves() } else { 1 }
 }
 
+// How many splits there are above the deepest leaf.
+pub spec fn Counts.depth(self) -> Int {
+  claim result >= 0
+
+  if self is :split(_, left, right) { 1 + max(left.depth(), right.depth()) } else { 0 }
+}
+
 pub fn Counts.lowest(self) -> Count {
   match self {
     :flat(count) | :split(count, _, _) => count
@@ -78,6 +85,7 @@ pub fn Counts.merged(self, other: Counts) -> Counts {
 
   claim every point: Point { result.at(point) == max(@at(point), other.at(point)) }
   claim result.is_simplest()
+  claim result.depth() <= max(@depth(), other.depth())
 
   if self is :flat(count) and count <= other.lowest() { return other }
   if other is :flat(count) and count <= @lowest() { return self }

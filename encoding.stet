@@ -107,7 +107,10 @@ pub fn Reader.new(bytes: [u8], depth_limit: Size) -> Reader {
 pub fn Reader.share(edit self, depth: Int = 0) -> Share fails DecodeError {
   decreases @depth_limit - depth
 
-  claim if succeeds { result.is_simplest() }
+  claim if succeeds {
+    result.is_simplest() and depth + result.depth() <= @depth_limit
+  }
+
   claim @depth_limit == old @depth_limit
 
   if depth > @depth_limit { fail :too_deep(@depth_limit) }
@@ -126,7 +129,10 @@ pub fn Reader.share(edit self, depth: Int = 0) -> Share fails DecodeError {
 pub fn Reader.counts(edit self, base: Count = 0, depth: Int = 0) -> Counts fails DecodeError {
   decreases @depth_limit - depth
 
-  claim if succeeds { result.is_simplest() }
+  claim if succeeds {
+    result.is_simplest() and depth + result.depth() <= @depth_limit
+  }
+
   claim @depth_limit == old @depth_limit
 
   if depth > @depth_limit { fail :too_deep(@depth_limit) }

@@ -42,6 +42,8 @@ pub fn recorded(share: Share, before: Counts) -> Counts? {
     }
   }
 
+  claim if result is some(after) { after.depth() <= max(share.depth(), before.depth()) }
+
   after = filled(share, before)
   if after != before { return after }
   (try grown(share, before)).counts
@@ -69,6 +71,7 @@ fn filled(share: Share, before: Counts) -> Counts {
   }
 
   claim if result == before { is_full(share, before) }
+  claim result.depth() <= before.depth()
 
   :split(_, left, right) = before else return before
   match share {
@@ -110,6 +113,7 @@ fn grown(share: Share, before: Counts) -> Growth? {
   }
 
   claim if result is some(growth) { growth.counts.leaves() <= before.leaves() + growth.splits }
+  claim if result is some(growth) { growth.counts.depth() <= max(share.depth(), before.depth()) }
   claim every other: Counts {
     if is_full(share, before)
         and other.is_simplest()

@@ -31,6 +31,7 @@ pub const max_levels = encoding.max_levels
 // beside a value and to send to other copies.
 pub type Version { counts: Counts }
   claim @counts.is_simplest()
+  claim @counts.depth() <= max_levels
 
 pub Version is Equal
 
@@ -76,6 +77,7 @@ pub fn Version.merged(self, other: Version) -> Version {
 // a duplicate would own the same part, and the two would give different events the same version.
 pub unique type Stamp { share: Share, pub readonly version: Version }
   claim @share.is_simplest()
+  claim @share.depth() <= max_levels
 
 pub Stamp is Shown {
   fn text(self) -> Text {

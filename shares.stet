@@ -122,6 +122,7 @@ pub fn Share.united(self, other: Share) -> Share? {
   }
 
   claim if @is_simplest() and other.is_simplest() and result is some(both) { both.is_simplest() }
+  claim if result is some(both) { both.depth() <= max(@depth(), other.depth()) }
 
   match (self, other) {
     (:nothing, _) => other
