@@ -10,9 +10,9 @@
 // A number is k ones, a zero and k + 2 bits. The first 4 numbers have k = 0, the next 8 have k = 1,
 // and so on.
 
-import cursor/bits
 import ./counts { Count, Counts }
 import ./shares { Share }
+import ./streams
 
 // How many bits the narrowest and the widest numbers have after their zero.
 const narrowest = 2
@@ -26,7 +26,7 @@ type Levels = Int where 0 <= it <= max_levels
 
 // ## Writing
 
-pub fn write_share(edit out: bits.Writer, share: Share) {
+pub fn write_share(edit out: streams.Writer, share: Share) {
   match share {
     :nothing => out.put(0b00_0, 3)
     :whole => out.put(0b00_1, 3)
@@ -41,7 +41,7 @@ pub fn write_share(edit out: bits.Writer, share: Share) {
 }
 
 // `base` is the lowest count of the tree's parent.
-pub fn write_counts(edit out: bits.Writer, tree: Counts, base: Count = 0) {
+pub fn write_counts(edit out: streams.Writer, tree: Counts, base: Count = 0) {
   proved require tree.is_simplest() and base <= tree.lowest()
 
   :split(lowest, left, right) = tree else return write_number(edit out, tree.lowest() - base)
@@ -64,7 +64,7 @@ pub fn write_counts(edit out: bits.Writer, tree: Counts, base: Count = 0) {
   if has_right { write_counts(edit out, right, lowest) }
 }
 
-fn write_number(edit out: bits.Writer, number: Count) {
+fn write_number(edit out: streams.Writer, number: Count) {
   out.put(1, 1)
   var rest: Int = number, width = narrowest
   while width < widest and rest >= 1 << width {
@@ -75,7 +75,7 @@ fn write_number(edit out: bits.Writer, number: Count) {
 
   out.put(0, 1)
   if width > 32 { out.put(rest >> 32, width - 32) }
-  out.put(rest, min(width, 32))
+  out.put(rest % (1 << 32), min(width, 32))
 }
 
 // ## Reading
@@ -97,10 +97,10 @@ pub DecodeError is Shown {
 
 // A tree that wasn't written in its simplest form has only one meaning, so it's read and
 // simplified.
-pub type Reader { input: bits.Reader, depth_limit: Levels }
+pub type Reader { input: streams.Reader, depth_limit: Levels }
 
 pub fn Reader.new(bytes: [u8], depth_limit: Size) -> Reader {
-  Reader { input: bits.reader(bytes), depth_limit: min(depth_limit, max_levels) }
+  Reader { input: streams.Reader.new(bytes), depth_limit: min(depth_limit, max_levels) }
 }
 
 // allow(deep-input): max_levels bounds it.
@@ -178,8 +178,6 @@ fn Reader.count_above(edit self, base: Count) -> Count fails DecodeError {
 
 fn Reader.flag(edit self) -> Bool fails DecodeError { @field(1) == 1 }
 
-fn Reader.field(edit self, width: Int) -> Int fails DecodeError {
-  require 0 <= width <= 32
-
-  @input.unsigned(width) catch _ { fail :truncated }
+fn Reader.field(edit self, width: streams.Width) -> Int fails DecodeError {
+  @input.next(width) else fail DecodeError.truncated
 }

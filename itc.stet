@@ -7,12 +7,12 @@ pub module
 
 must only panic explicitly
 
-import cursor/bits
 import ./counts { Counts }
 import ./encoding
 import ./events
 import ./points
 import ./shares { Share }
+import ./streams
 
 // A point of the interval. Only claims use it.
 pub type Point = points.Point
@@ -275,7 +275,7 @@ pub const default_depth_limit = max_levels
 
 // Equal versions have the same bytes.
 pub fn Version.encode(self) -> List<u8> {
-  var out = bits.Writer.new()
+  var out = streams.Writer.new()
   encoding.write_counts(edit out, @counts)
   out.finish()
 }
@@ -294,7 +294,7 @@ pub fn Version.decode(bytes: [u8], depth_limit: Size = default_depth_limit) -> V
 // The bytes carry the stamp's ownership, to be saved or handed to a new copy. To tell another copy
 // what this one has seen, encode its version instead.
 pub fn Stamp.encode(self) -> List<u8> {
-  var out = bits.Writer.new()
+  var out = streams.Writer.new()
   encoding.write_share(edit out, @share)
   encoding.write_counts(edit out, @version.counts)
   out.finish()
