@@ -12,7 +12,7 @@
 
 import ./counts { Count, Counts }
 import ./shares { Share }
-import ./streams
+import ./streams { bits_of, field }
 
 // How many bits the narrowest and the widest numbers have after their zero.
 const narrowest = 2
@@ -24,9 +24,25 @@ pub const max_levels = 10_000
 
 type Levels = Int where 0 <= it <= max_levels
 
+// ## The layout
+
+pub spec fn share_bits(share: Share) -> [Int] {
+  match share {
+    :nothing => [0, 0, 0]
+    :whole => [0, 0, 1]
+    :split(:nothing, right) => [0, 1] + share_bits(right)
+    :split(left, :nothing) => [1, 0] + share_bits(left)
+    :split(left, right) => [1, 1] + share_bits(left) + share_bits(right)
+  }
+}
+
 // ## Writing
 
 pub fn write_share(edit out: streams.Writer, share: Share) {
+  proved require share.is_simplest()
+
+  claim out.written() == (old out).written() + share_bits(share)
+
   match share {
     :nothing => out.put(0b00_0, 3)
     :whole => out.put(0b00_1, 3)
@@ -99,7 +115,11 @@ pub DecodeError is Shown {
 // simplified.
 pub type Reader { input: streams.Reader, depth_limit: Levels }
 
+pub spec fn Reader.rest(self) -> [Int] { @input.rest() }
+
 pub fn Reader.new(bytes: [u8], depth_limit: Size) -> Reader {
+  claim result.rest() == bits_of(bytes)
+
   Reader { input: streams.Reader.new(bytes), depth_limit: min(depth_limit, max_levels) }
 }
 
@@ -112,6 +132,13 @@ pub fn Reader.share(edit self, depth: Int = 0) -> Share fails DecodeError {
   }
 
   claim @depth_limit == old @depth_limit
+  claim every share: Share {
+    if share_bits(share).is_prefix_of((old self).rest())
+        and share.is_simplest()
+        and depth + share.depth() <= @depth_limit {
+      succeeds and result == share and (old self).rest() == share_bits(share) + @rest()
+    }
+  }
 
   if depth > @depth_limit { fail :too_deep(@depth_limit) }
   has_left = @flag()
@@ -176,7 +203,12 @@ fn Reader.count_above(edit self, base: Count) -> Count fails DecodeError {
   Count.of(total) else fail DecodeError.count_too_large
 }
 
-fn Reader.flag(edit self) -> Bool fails DecodeError { @field(1) == 1 }
+fn Reader.flag(edit self) -> Bool fails DecodeError {
+  claim fails == (old self).rest().is_empty()
+  claim if succeeds { (old self).rest() == [Int(result)] + @rest() }
+
+  @field(1) == 1
+}
 
 fn Reader.field(edit self, width: streams.Width) -> Int fails DecodeError {
   @input.next(width) else fail DecodeError.truncated
