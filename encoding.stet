@@ -36,6 +36,56 @@ pub spec fn share_bits(share: Share) -> [Int] {
   }
 }
 
+// `base` is the lowest count of the tree's parent.
+pub spec fn counts_bits(tree: Counts, base: Int) -> [Int] {
+  match tree {
+    :flat(count) => [1] + number_bits(count - base, narrowest)
+    :split(lowest, left, right) => {
+      header = header_of(tree)
+      on_left = if header.has_left { counts_bits(left, lowest) } else { [] }
+      on_right = if header.has_right { counts_bits(right, lowest) } else { [] }
+      [0] + header_bits(header, base) + on_left + on_right
+    }
+  }
+}
+
+// What comes before a split's halves. A half is left out if it's flat at the lowest count.
+data Header { lowest: Count, has_left: Bool, has_right: Bool }
+
+spec fn header_of(tree: Counts) -> Header {
+  lowest = tree.lowest()
+  Header {
+    lowest,
+    has_left: tree.left() != :flat(lowest),
+    has_right: tree.right() != :flat(lowest),
+  }
+}
+
+spec fn header_bits(header: Header, base: Int) -> [Int] {
+  opaque
+
+  if header.lowest == base {
+    return if not header.has_left { [0, 0] } else if not header.has_right { [0, 1] } else { [1, 0] }
+  }
+
+  halves: [Int] = if not header.has_left {
+    [0, 0]
+  } else if not header.has_right {
+    [0, 1]
+  } else {
+    [1]
+  }
+
+  [1, 1] + halves + [1] + number_bits(header.lowest - base, narrowest)
+}
+
+spec fn number_bits(number: Int, width: Int) -> [Int] {
+  decreases widest - width
+
+  if not (narrowest <= width < widest) or number < 1 << width { return [0] + field(number, width) }
+  [1] + number_bits(number - (1 << width), width + 1)
+}
+
 // ## Writing
 
 pub fn write_share(edit out: streams.Writer, share: Share) {
@@ -60,6 +110,8 @@ pub fn write_share(edit out: streams.Writer, share: Share) {
 pub fn write_counts(edit out: streams.Writer, tree: Counts, base: Count = 0) {
   proved require tree.is_simplest() and base <= tree.lowest()
 
+  claim out.written() == (old out).written() + counts_bits(tree, base)
+
   :split(lowest, left, right) = tree else return write_number(edit out, tree.lowest() - base)
 
   has_left = left is not :flat(count) or count > lowest
@@ -81,17 +133,34 @@ pub fn write_counts(edit out: streams.Writer, tree: Counts, base: Count = 0) {
 }
 
 fn write_number(edit out: streams.Writer, number: Count) {
+  spec whole = (old out).written() + [1] + number_bits(number, narrowest)
+
+  claim out.written() == whole
+
   out.put(1, 1)
   var rest: Int = number, width = narrowest
   while width < widest and rest >= 1 << width {
+    invariant out.written() + number_bits(rest, width) == whole
+
     out.put(1, 1)
     rest -= 1 << width
     width += 1
   }
 
   out.put(0, 1)
-  if width > 32 { out.put(rest >> 32, width - 32) }
-  out.put(rest % (1 << 32), min(width, 32))
+  write_wide_field(edit out, rest, width)
+}
+
+fn write_wide_field(edit out: streams.Writer, value: Int, width: Int) {
+  proved require 0 <= width <= widest and 0 <= value < 1 << width
+
+  claim out.written() == (old out).written() + field(value, width)
+
+  if width <= 32 { return out.put(value, width) }
+  (high, low) = (value >> 32, value % (1 << 32))
+  proof streams.fields_join(high, width - 32, low, 32)
+  out.put(high, width - 32)
+  out.put(low, 32)
 }
 
 // ## Reading
@@ -161,9 +230,42 @@ pub fn Reader.counts(edit self, base: Count = 0, depth: Int = 0) -> Counts fails
   }
 
   claim @depth_limit == old @depth_limit
+  claim every tree: Counts {
+    if counts_bits(tree, base).is_prefix_of((old self).rest())
+        and tree.is_simplest()
+        and base <= tree.lowest()
+        and depth + tree.depth() <= @depth_limit {
+      succeeds and result == tree and (old self).rest() == counts_bits(tree, base) + @rest()
+    }
+  }
 
   if depth > @depth_limit { fail :too_deep(@depth_limit) }
   if @flag() { return :flat(@count_above(base)) }
+
+  Header { lowest, has_left, has_right } = @header(base)
+  left = if has_left { @counts(lowest, depth + 1) } else { Counts.flat(lowest) }
+  right = if has_right { @counts(lowest, depth + 1) } else { Counts.flat(lowest) }
+  counts.of_halves(left, right)
+}
+
+// Anything but padding is refused, since it may be a second stamp, which would be lost.
+pub fn Reader.finish(edit self) fails DecodeError {
+  spec rest = (old self).rest()
+
+  claim succeeds == (rest.size < 8 and rest == field(0, rest.size))
+
+  padding = @input.remaining()
+  if padding >= 8 or @field(padding) != 0 { fail :trailing_data }
+}
+
+fn Reader.header(edit self, base: Count) -> Header fails DecodeError {
+  claim every header: Header {
+    if header_bits(header, base).is_prefix_of((old self).rest())
+        and header.lowest >= base
+        and (header.has_left or header.has_right) {
+      succeeds and result == header and (old self).rest() == header_bits(header, base) + @rest()
+    }
+  }
 
   tag = @field(2)
   var has_left = tag != 0b00, has_right = tag != 0b01, lowest = base
@@ -177,30 +279,60 @@ pub fn Reader.counts(edit self, base: Count = 0, depth: Int = 0) -> Counts fails
     lowest = @count_above(base)
   }
 
-  left = if has_left { @counts(lowest, depth + 1) } else { Counts.flat(lowest) }
-  right = if has_right { @counts(lowest, depth + 1) } else { Counts.flat(lowest) }
-  counts.of_halves(left, right)
-}
-
-// Anything but padding is refused, since it may be a second stamp, which would be lost.
-pub fn Reader.finish(edit self) fails DecodeError {
-  padding = @input.remaining()
-  if padding >= 8 or @field(padding) != 0 { fail :trailing_data }
+  Header { lowest, has_left, has_right }
 }
 
 fn Reader.count_above(edit self, base: Count) -> Count fails DecodeError {
+  spec start = (old self).rest()
+
+  claim every count: Count {
+    if count >= base and number_bits(count - base, narrowest).is_prefix_of(start) {
+      succeeds and result == count and start == number_bits(count - base, narrowest) + @rest()
+    }
+  }
+
   var total = i128(base), width = narrowest
   while @flag() {
     invariant total == base + (1 << width) - (1 << narrowest)
+    invariant width - narrowest <= start.size and @rest() == start[width - narrowest..]
+    invariant every count: Count {
+      if count >= base and number_bits(count - base, narrowest).is_prefix_of(start) {
+        count >= total
+          and number_bits(count - base, narrowest)
+            == start[..width - narrowest] + number_bits(count - Int(total), width)
+      }
+    }
 
     if width == widest { fail :count_too_large }
     total += i128(1 << width)
     width += 1
   }
 
-  if width > 32 { total += i128(@field(width - 32) << 32) }
-  total += i128(@field(min(width, 32)))
+  total += i128(@wide_field(width))
   Count.of(total) else fail DecodeError.count_too_large
+}
+
+fn Reader.wide_field(edit self, width: Int) -> Int fails DecodeError {
+  proved require 0 <= width <= widest
+
+  claim fails == ((old self).rest().size < width)
+  claim if succeeds {
+    0 <= result < 1 << width and (old self).rest() == field(result, width) + @rest()
+  }
+
+  claim every value: Int {
+    if 0 <= value < 1 << width and field(value, width).is_prefix_of((old self).rest()) {
+      succeeds and result == value
+    }
+  } by {
+    if succeeds { streams.same_field_means_same_number(result, value, width) }
+  }
+
+  if width <= 32 { return @field(width) }
+  high = @field(width - 32)
+  low = @field(32)
+  proof streams.fields_join(high, width - 32, low, 32)
+  (high << 32) + low
 }
 
 fn Reader.flag(edit self) -> Bool fails DecodeError {

@@ -68,6 +68,13 @@ pub proof fn last_owner_has_everything(world: World, i: Size) {
   claim world.replicas[i].stamp.owns_all()
 }
 
+// Every version and stamp reads back from its bytes, whether or not it came from a World.
+pub proof fn version_reads_back(version: Version) {
+  claim Version.decode(version.encode()) == version
+}
+
+pub proof fn stamp_reads_back(stamp: Stamp) { claim identical(Stamp.decode(stamp.encode()), stamp) }
+
 // ## What copies can do
 
 pub fn World.new() -> World {
