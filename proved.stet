@@ -78,7 +78,12 @@ pub proof fn stamp_reads_back(stamp: Stamp) { claim identical(Stamp.decode(stamp
 // ## What copies can do
 
 pub fn World.new() -> World {
-  World { replicas: [Replica { stamp: Stamp.seed(), seen: Set() }], lost: [], kept: [], events: [] }
+  World {
+    replicas: [Replica { stamp: Stamp.seed(), seen: Set() }],
+    lost: [],
+    kept: [Snapshot { version: Version.empty(), seen: Set() }],
+    events: [],
+  }
 }
 
 pub fn World.fork(edit self, i: Size) {
@@ -147,6 +152,25 @@ pub fn World.merge(edit self, j: Size, k: Size) {
 
   version = @kept[j].version.merged(@kept[k].version)
   @kept.push(Snapshot { version, seen: @kept[j].seen.union(@kept[k].seen) })
+}
+
+// A copy saves its stamp, and carries on with the one that it reads back.
+pub fn World.restart(edit self, i: Size) {
+  require i < @replicas.size
+
+  claim succeeds
+
+  @replicas[i].stamp = Stamp.decode(@replicas[i].stamp.encode())
+}
+
+// Keeps the version that arrives when a kept one is sent as bytes.
+pub fn World.send(edit self, k: Size) {
+  require k < @kept.size
+
+  claim succeeds
+
+  version = Version.decode(@kept[k].version.encode())
+  @kept.push(Snapshot { version, seen: @kept[k].seen })
 }
 
 // A copy is lost without being joined.
