@@ -165,3 +165,58 @@ test "every stamp is the one that the paper's equations give" (seed: u64) {
     twins.push(twin)
   }
 }
+
+fn bytes_of(bits: Str) -> List<u8> {
+  padded(bits).bytes.chunks(8).map(byte => u8(byte.parse_digits(2) else panic("not bits")))
+}
+
+// These are seldom in their simplest form.
+fn random_id(edit rng: random.Rng, levels: Int) -> Id {
+  if levels == 0 or rng.below(4) == 0 {
+    return if rng.below(2) == 0 { :zero } else { :one }
+  }
+
+  left = random_id(edit rng, levels - 1)
+  :pair(left, random_id(edit rng, levels - 1))
+}
+
+// Most numbers are small, so that there are ties.
+fn random_tree(edit rng: random.Rng, levels: Int) -> Tree {
+  width = if rng.below(10) == 0 { rng.below(56) } else { 1 }
+  n = rng.below(1 << width)
+  if levels == 0 or rng.below(4) == 0 { return :leaf(n) }
+  left = random_tree(edit rng, levels - 1)
+  :node(n, left, random_tree(edit rng, levels - 1))
+}
+
+fn simplest_id(id: Id) -> Id {
+  :pair(l, r) = id else return id
+  match (simplest_id(l), simplest_id(r)) {
+    (:zero, :zero) => :zero
+    (:one, :one) => :one
+    (left, right) => :pair(left, right)
+  }
+}
+
+fn simplest_tree(e: Tree) -> Tree {
+  if e is :node(n, l, r) { norm(n, simplest_tree(l), simplest_tree(r)) } else { e }
+}
+
+test "any stamp from another writer is simplified, and carries on as the paper says" (seed: u64) {
+  var rng = random.new(seed)
+  written_id = random_id(edit rng, 4)
+  written_tree = random_tree(edit rng, 4)
+  bytes = bytes_of(id_bits(written_id) + tree_bits(written_tree))
+  for size in 0..bytes.size { expect Stamp.decode(bytes[..size]) fails :truncated }
+  expect Stamp.decode(bytes + [0]) fails :trailing_data
+
+  id = simplest_id(written_id)
+  var stamp = Stamp.decode(bytes), tree = simplest_tree(written_tree)
+  for _ in 0..3 {
+    expect "{stamp}" == "({id_text(id)}, {tree_text(tree)})"
+    expect stamp.encode() == bytes_of(id_bits(id) + tree_bits(tree))
+    if id is :zero { return }
+    stamp.event()
+    tree = event(id, tree)
+  }
+}
