@@ -179,13 +179,11 @@ pub fn Stamp.fork_many(edit self, count: Size) -> List<Stamp> fails ForkLimit {
     invariant @is_divided_among(kept, forks)
     invariant 0 <= rounds <= rounds_for(count) and forks.size == min((1 << rounds) - 1, count)
     invariant kept.share_depth() <= @share_depth() + rounds
-    invariant every stamp in forks { stamp.share_depth() <= @share_depth() + rounds }
 
     earlier = forks.size
     forks.push(kept.fork())
     for i in 0..min(earlier, count - forks.size) {
       invariant @is_divided_among(kept, forks)
-      invariant forks.size == earlier + 1 + i
       invariant every j, stamp in forks {
         stamp.share_depth() <= @share_depth() + rounds + if i <= j < earlier { 0 } else { 1 }
       }

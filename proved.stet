@@ -102,7 +102,6 @@ pub fn World.fork_many(edit self, i: Size, count: Size) {
   spec all = forks
   for at, stamp in take forks {
     invariant @replicas.size == before.size + at
-    invariant every j in 0..before.size { identical(@replicas[j], before[j]) }
     invariant every j in before.size..@replicas.size {
       identical(@replicas[j].stamp, all[j - before.size]) and identical(@replicas[j].seen, seen)
     }

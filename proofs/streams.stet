@@ -25,20 +25,7 @@ proof fn bit_is_in_stream(bytes: [u8], at: Int) {
 
   claim bits_of(bytes)[at] == bits.bit_at(bytes, at)
 
-  if at / 8 < bytes.size - 1 {
-    bit_is_in_stream(bytes[..bytes.size - 1], at)
-  } else {
-    bit_is_in_byte(bytes[at / 8], at % 8)
-  }
-}
-
-proof fn bit_is_in_byte(byte: u8, at: Int) {
-  require 0 <= at < 8
-
-  claim field(Int(byte), 8)[at] == Int(byte >> (7 - at)) % 2 by {
-    unfold field(Int(byte), 8) 9
-    cases at
-  }
+  if at / 8 < bytes.size - 1 { bit_is_in_stream(bytes[..bytes.size - 1], at) }
 }
 
 proof fn number_is_field(bytes: [u8], at: Int, width: Int) {
