@@ -10,7 +10,8 @@
   and rule 6 only holds if `fork` has the same one. It's `max_levels`, which is 10,000. A fork that
   would go deeper fails, and a larger `depth_limit` counts as 10,000, so a deeper stamp that was
   saved before `fork` had its limit can't be read. A native program's stack runs out between 65,000
-  and 70,000 levels, so there's room to raise the limit if any such stamp exists.
+  and 70,000 levels, so there's room to raise the limit if any such stamp exists. In a JavaScript
+  build 10,000 levels don't fit, and rule 6 needs the caller to pass a lower `depth_limit`.
 
 ## Rules that must always hold
 1. A comparison says before, after, equal or concurrent exactly as the true history does.
@@ -19,6 +20,7 @@
 4. An event raises a count in the part that its stamp owns, and changes none outside it.
 5. A stamp is always in its simplest form, and an event leaves the smallest tree that it can.
 6. A stamp that's encoded and decoded is the same stamp, and bad bytes never crash the reader.
+7. No stamp or version is deeper than `max_levels`.
 
 ## Other rules
 - Forking, joining and observing aren't events, so a new fork compares as equal to its parent.

@@ -123,7 +123,7 @@ pub fn Stamp.seed() -> Stamp {
 }
 
 // Returns a stamp for a new copy, which has the same history and takes some of this one's
-// ownership.
+// ownership. It fails if that would make them deeper than `max_levels`.
 pub fn Stamp.fork(edit self) -> Stamp fails ForkLimit {
   claim fails == (old self).is_too_small_to_fork()
   claim if fails { identical(self, old self) }
