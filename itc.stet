@@ -143,8 +143,7 @@ pub fn Stamp.fork(edit self) -> Stamp fails ForkLimit {
     max(@share_depth(), result.share_depth()) <= (old self).share_depth() + 1
   }
 
-  if @share.piece_depth() == max_levels { fail ForkLimit {} }
-  (kept, given) = @share.divided()
+  (kept, given) = @share.divided(max_levels) else fail ForkLimit {}
   @share = kept
   Stamp { share: given, version: @version }
 }

@@ -42,22 +42,6 @@ pub spec fn Share.is_one_piece(self) -> Bool {
   }
 }
 
-// The depth of a share that's in one piece, which is the only kind that dividing makes deeper.
-pub fn Share.piece_depth(self) -> Int? {
-  claim (result is not none) == @is_one_piece()
-  claim if result is some(depth) { depth == @depth() }
-
-  match self {
-    :whole => 0
-    :split(:nothing, half) | :split(half, :nothing) => {
-      var depth = try half.piece_depth()
-      depth += 1
-      depth
-    }
-    :nothing | :split(_, _) => none
-  }
-}
-
 // Puts two halves side by side, in the simplest form.
 pub fn of_halves(take left: Share, take right: Share) -> Share {
   claim every point: Point {
@@ -74,33 +58,37 @@ pub fn of_halves(take left: Share, take right: Share) -> Share {
   }
 }
 
-// Divides a share in two, as near to the root as it can.
-pub fn Share.divided(self) -> (Share, Share) {
-  claim every point: Point {
-    @owns(point) == (result.0.owns(point) or result.1.owns(point))
+// Divides a share in two, as near to the root as it can. Only a share in one piece gets deeper, and
+// the result is none if there's no `room` for that.
+pub fn Share.divided(self, room: Size) -> (Share, Share)? {
+  proved require @depth() <= room
+
+  claim (result is none) == (@is_one_piece() and @depth() == room)
+  claim if result is some((a, b)) {
+    every point: Point { @owns(point) == (a.owns(point) or b.owns(point)) }
   }
 
-  claim every point: Point { not (result.0.owns(point) and result.1.owns(point)) }
-  claim if @is_simplest() { result.0.is_simplest() and result.1.is_simplest() }
-  claim if @is_simplest() and self is not :nothing {
-    result.0 is not :nothing and result.1 is not :nothing
+  claim if result is some((a, b)) {
+    every point: Point { not (a.owns(point) and b.owns(point)) }
   }
 
-  claim if @is_one_piece() {
-    result.0.depth() == @depth() + 1 and result.1.depth() == @depth() + 1
-  } else {
-    result.0.depth() <= @depth() and result.1.depth() <= @depth()
+  claim if result is some((a, b)) and @is_simplest() { a.is_simplest() and b.is_simplest() }
+  claim if result is some((a, b)) and @is_simplest() and self is not :nothing {
+    a is not :nothing and b is not :nothing
   }
+
+  claim if result is some((a, b)) { max(a.depth(), b.depth()) <= min(@depth() + 1, room) }
 
   match self {
     :nothing => (:nothing, :nothing)
+    :whole if room == 0 => none
     :whole => (of_halves(:whole, :nothing), of_halves(:nothing, :whole))
     :split(:nothing, right) => {
-      (first, second) = right.divided()
+      (first, second) = try right.divided(room - 1)
       (of_halves(:nothing, first), of_halves(:nothing, second))
     }
     :split(left, :nothing) => {
-      (first, second) = left.divided()
+      (first, second) = try left.divided(room - 1)
       (of_halves(first, :nothing), of_halves(second, :nothing))
     }
     :split(left, right) => (of_halves(left, :nothing), of_halves(:nothing, right))

@@ -2,14 +2,19 @@ fn left_half() -> Share { of_halves(:whole, :nothing) }
 fn right_half() -> Share { of_halves(:nothing, :whole) }
 
 test "a share in one piece is halved" {
-  expect Share.whole.divided() == (left_half(), right_half())
-  expect right_half().divided()
+  expect Share.whole.divided(2) == (left_half(), right_half())
+  expect right_half().divided(2)
     == (of_halves(:nothing, left_half()), of_halves(:nothing, right_half()))
 }
 
 test "a share in both halves is divided between them, and gets no deeper" {
-  expect of_halves(right_half(), :whole).divided()
+  expect of_halves(right_half(), :whole).divided(2)
     == (of_halves(right_half(), :nothing), right_half())
+}
+
+test "a piece isn't halved without room for another level" {
+  expect Share.whole.divided(0) is none
+  expect right_half().divided(1) is none
 }
 
 test "the two halves unite into the whole" {
