@@ -151,7 +151,7 @@ fn write_number(edit out: streams.Writer, number: Count) {
   write_wide_field(edit out, rest, width)
 }
 
-fn write_wide_field(edit out: streams.Writer, value: Int, width: Int) {
+inline fn write_wide_field(edit out: streams.Writer, value: Int, width: Int) {
   proved require 0 <= width <= widest and 0 <= value < 1 << width
 
   claim out.written() == (old out).written() + field(value, width)
@@ -258,7 +258,7 @@ pub fn Reader.finish(edit self) fails DecodeError {
   if padding >= 8 or @field(padding) != 0 { fail :trailing_data }
 }
 
-fn Reader.header(edit self, base: Count) -> Header fails DecodeError {
+inline fn Reader.header(edit self, base: Count) -> Header fails DecodeError {
   claim every header: Header {
     if header_bits(header, base).is_prefix_of((old self).rest())
         and header.lowest >= base
@@ -312,7 +312,7 @@ fn Reader.count_above(edit self, base: Count) -> Count fails DecodeError {
   Count.of(total) else fail DecodeError.count_too_large
 }
 
-fn Reader.wide_field(edit self, width: Int) -> Int fails DecodeError {
+inline fn Reader.wide_field(edit self, width: Int) -> Int fails DecodeError {
   proved require 0 <= width <= widest
 
   claim fails == ((old self).rest().size < width)
@@ -335,13 +335,13 @@ fn Reader.wide_field(edit self, width: Int) -> Int fails DecodeError {
   (high << 32) + low
 }
 
-fn Reader.flag(edit self) -> Bool fails DecodeError {
+inline fn Reader.flag(edit self) -> Bool fails DecodeError {
   claim fails == (old self).rest().is_empty()
   claim if succeeds { (old self).rest() == [Int(result)] + @rest() }
 
   @field(1) == 1
 }
 
-fn Reader.field(edit self, width: streams.Width) -> Int fails DecodeError {
+inline fn Reader.field(edit self, width: streams.Width) -> Int fails DecodeError {
   @input.next(width) else fail DecodeError.truncated
 }

@@ -89,7 +89,7 @@ pub fn Reader.remaining(self) -> Int {
 }
 
 // Returns the next field, or none if there are too few bits left.
-pub fn Reader.next(edit self, width: Width) -> Int? {
+pub inline fn Reader.next(edit self, width: Width) -> Int? {
   claim (result is none) == ((old self).remaining() < width)
   claim if result is some(value) {
     0 <= value < 1 << width and (old self).rest() == field(value, width) + @rest()
