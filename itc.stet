@@ -67,6 +67,7 @@ pub fn Version.compare(self, other: Version) -> Order {
 // Returns the version that has seen the events of both.
 pub fn Version.merged(self, other: Version) -> Version {
   claim every point: Point { result.at(point) == max(@at(point), other.at(point)) }
+  claim result.depth() <= max(@depth(), other.depth())
 
   Version { counts: @counts.merged(other.counts) }
 }
@@ -202,6 +203,7 @@ pub fn Stamp.fork_many(edit self, count: Size) -> List<Stamp> fails ForkLimit {
 pub fn Stamp.event(edit self) fails EventError {
   claim every point: Point { @owns(point) == (old self).owns(point) }
   claim if succeeds { (old self).could_record(@version) } else { @version == old @version }
+  claim @depth() <= (old self).depth()
   claim (fails :owns_nothing) == not @owns_any()
   claim fails == every point: Point {
     if @owns(point) { (old @version).at(point) == Int.max_value() }
@@ -224,6 +226,7 @@ pub fn Stamp.join(edit self, edit other: Stamp) fails Overlap {
   claim if fails { identical(self, old self) and identical(other, old other) }
   claim if succeeds { @version == (old @version).merged(other.version) }
   claim other.version == old other.version
+  claim max(@depth(), other.depth()) <= max((old self).depth(), (old other).depth())
   claim if succeeds {
     every point: Point {
       @owns(point) == ((old self).owns(point) or (old other).owns(point)) and not other.owns(point)
@@ -239,6 +242,7 @@ pub fn Stamp.join(edit self, edit other: Stamp) fails Overlap {
 pub fn Stamp.observe(edit self, version: Version) {
   claim every point: Point { @owns(point) == (old self).owns(point) }
   claim @version == (old @version).merged(version)
+  claim @depth() <= max((old self).depth(), version.depth())
 
   @version = @version.merged(version)
 }
@@ -279,6 +283,7 @@ pub fn Version.encode(self) -> List<u8> {
 
 pub fn Version.decode(bytes: [u8], depth_limit: Size = default_depth_limit) -> Version
     fails DecodeError {
+  claim if succeeds { result.depth() <= depth_limit }
   claim never panics except ["deep recursion"]
   claim terminates
 
@@ -301,6 +306,7 @@ pub fn Stamp.encode(self) -> List<u8> {
 // different events could get the same version.
 pub fn Stamp.decode(bytes: [u8], depth_limit: Size = default_depth_limit) -> Stamp
     fails DecodeError {
+  claim if succeeds { result.depth() <= depth_limit }
   claim never panics except ["deep recursion"]
   claim terminates
 
@@ -316,6 +322,8 @@ pub fn Stamp.decode(bytes: [u8], depth_limit: Size = default_depth_limit) -> Sta
 pub spec fn Version.at(self, point: Point) -> Int { @counts.at(point) }
 
 pub spec fn Version.leaves(self) -> Int { @counts.leaves() }
+
+pub spec fn Version.depth(self) -> Int { @counts.depth() }
 
 pub spec fn Version.is_within(self, other: Version) -> Bool {
   every point: Point { @at(point) <= other.at(point) }
@@ -333,6 +341,8 @@ pub spec fn Stamp.overlaps(self, other: Stamp) -> Bool {
 }
 
 pub spec fn Stamp.share_depth(self) -> Int { @share.depth() }
+
+pub spec fn Stamp.depth(self) -> Int { max(@share_depth(), @version.depth()) }
 
 pub spec fn Stamp.is_too_small_to_fork(self) -> Bool {
   @share.is_one_piece() and @share.depth() == max_levels

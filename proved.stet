@@ -11,8 +11,10 @@ data Snapshot { version: Version, seen: Set<Int> }
 type Replica { stamp: Stamp, seen: Set<Int> }
 data Event { before: Version, after: Version }
 
-// `lost` has the stamps of the copies that were discarded without being joined.
+// `lost` has the stamps of the copies that were discarded without being joined. Every copy passes
+// the same `depth_limit`, which may be any.
 pub type World {
+  depth_limit: Size,
   replicas: List<Replica>,
   lost: List<Stamp>,
   kept: List<Snapshot>,
@@ -29,6 +31,8 @@ pub type World {
     (any replica in @replicas { replica.stamp.owns(point) })
       or any stamp in @lost { stamp.owns(point) }
   }
+  claim every replica in @replicas { replica.stamp.depth() <= @depth_limit }
+  claim every snapshot in @kept { snapshot.version.depth() <= @depth_limit }
 
 // ## The laws
 
@@ -77,8 +81,9 @@ pub proof fn stamp_reads_back(stamp: Stamp) { claim identical(Stamp.decode(stamp
 
 // ## What copies can do
 
-pub fn World.new() -> World {
+pub fn World.new(depth_limit: Size) -> World {
   World {
+    depth_limit,
     replicas: [Replica { stamp: Stamp.seed(), seen: Set() }],
     lost: [],
     kept: [Snapshot { version: Version.empty(), seen: Set() }],
@@ -159,7 +164,7 @@ pub fn World.restart(edit self, i: Size) {
 
   claim succeeds
 
-  @replicas[i].stamp = Stamp.decode(@replicas[i].stamp.encode())
+  @replicas[i].stamp = Stamp.decode(@replicas[i].stamp.encode(), @depth_limit)
 }
 
 // Keeps the version that arrives when a kept one is sent as bytes.
@@ -168,7 +173,7 @@ pub fn World.send(edit self, k: Size) {
 
   claim succeeds
 
-  version = Version.decode(@kept[k].version.encode())
+  version = Version.decode(@kept[k].version.encode(), @depth_limit)
   @kept.push(Snapshot { version, seen: @kept[k].seen })
 }
 
