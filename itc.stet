@@ -21,9 +21,13 @@ pub type Point = points.Point
 // `concurrent` if each has an event that the other lacks.
 pub type Order = before | after | equal | concurrent
 
-// The deepest that a stamp or a version can be. `fork` goes no further, so `decode` can read
-// whatever `encode` writes.
+// The deepest that a stamp or a version can be.
 pub const max_levels = encoding.max_levels
+
+// `fork` goes no deeper than its `depth_limit`, so `decode` with the same one can read whatever
+// `encode` writes. A caller with a small stack passes both a lower one. A higher one counts as
+// `max_levels`.
+pub const default_depth_limit = max_levels
 
 // ## Versions
 
@@ -95,12 +99,12 @@ pub Overlap is Shown {
   fn text(self) -> Text { "the stamps own overlapping parts of the interval" }
 }
 
-// A stamp's part of the interval has been halved `max_levels` times, and can't be divided again.
+// A stamp's part of the interval has been halved as often as `depth_limit` allows.
 pub data ForkLimit {}
 
 pub ForkLimit is Shown {
   fn text(self) -> Text {
-    "the fork would make a stamp deeper than {max_levels} levels"
+    "the fork would make a stamp deeper than the depth_limit, which is {max_levels} at most"
   }
 }
 
@@ -124,9 +128,9 @@ pub fn Stamp.seed() -> Stamp {
 }
 
 // Returns a stamp for a new copy, which has the same history and takes some of this one's
-// ownership. It fails if that would make them deeper than `max_levels`.
-pub fn Stamp.fork(edit self) -> Stamp fails ForkLimit {
-  claim fails == (old self).is_too_small_to_fork()
+// ownership. It fails if that would make them deeper than `depth_limit`.
+pub fn Stamp.fork(edit self, depth_limit: Size = default_depth_limit) -> Stamp fails ForkLimit {
+  claim fails == (old self).is_too_small_to_fork(depth_limit)
   claim if fails { identical(self, old self) }
   claim if succeeds { @version == old @version and result.version == @version }
   claim if succeeds {
@@ -144,7 +148,11 @@ pub fn Stamp.fork(edit self) -> Stamp fails ForkLimit {
     max(@share_depth(), result.share_depth()) <= (old self).share_depth() + 1
   }
 
-  (kept, given) = @share.divided(max_levels) else fail ForkLimit {}
+  claim if succeeds {
+    max(@depth(), result.depth()) <= max((old self).depth(), depth_limit)
+  }
+
+  (kept, given) = @share.divided(min(depth_limit, max_levels)) else fail ForkLimit {}
   @share = kept
   Stamp { share: given, version: @version }
 }
@@ -152,10 +160,15 @@ pub fn Stamp.fork(edit self) -> Stamp fails ForkLimit {
 // Returns stamps for `count` new copies. Forking one stamp that many times would make the last of
 // them `count` levels deeper, so this forks every stamp in each round, for about log2(count)
 // levels.
-pub fn Stamp.fork_many(edit self, count: Size) -> List<Stamp> fails ForkLimit {
+pub fn Stamp.fork_many(
+  edit self,
+  count: Size,
+  depth_limit: Size = default_depth_limit,
+) -> List<Stamp> fails ForkLimit {
   spec deepest = (old self).share_depth() + rounds_for(count)
+  spec allowed = max((old self).depth(), depth_limit)
 
-  claim if deepest <= max_levels { succeeds }
+  claim if deepest <= min(depth_limit, max_levels) { succeeds }
   claim if fails { identical(self, old self) }
   claim @version == old @version and @owns_any() == (old self).owns_any()
   claim if succeeds {
@@ -172,6 +185,10 @@ pub fn Stamp.fork_many(edit self, count: Size) -> List<Stamp> fails ForkLimit {
     @share_depth() <= deepest and every stamp in result { stamp.share_depth() <= deepest }
   }
 
+  claim if succeeds {
+    @depth() <= allowed and every stamp in result { stamp.depth() <= allowed }
+  }
+
   // A later round may be refused, so this stamp isn't changed until they're all done.
   var kept = Stamp { share: copy @share, version: copy @version }, forks = List<Stamp>()
   spec var rounds = 0
@@ -181,14 +198,14 @@ pub fn Stamp.fork_many(edit self, count: Size) -> List<Stamp> fails ForkLimit {
     invariant kept.share_depth() <= @share_depth() + rounds
 
     earlier = forks.size
-    forks.push(kept.fork())
+    forks.push(kept.fork(depth_limit))
     for i in 0..min(earlier, count - forks.size) {
       invariant @is_divided_among(kept, forks)
       invariant every j, stamp in forks {
         stamp.share_depth() <= @share_depth() + rounds + if i <= j < earlier { 0 } else { 1 }
       }
 
-      stamp = forks[i].fork()
+      stamp = forks[i].fork(depth_limit)
       forks.push(stamp)
     }
 
@@ -271,9 +288,6 @@ pub fn Stamp.owns_all(self) -> Bool {
 
 pub type DecodeError = encoding.DecodeError
 
-// A caller with a small stack can pass a lower `depth_limit`. A higher one counts as this.
-pub const default_depth_limit = max_levels
-
 // Equal versions have the same bytes.
 pub fn Version.encode(self) -> List<u8> {
   var out = streams.Writer.new()
@@ -344,8 +358,8 @@ pub spec fn Stamp.share_depth(self) -> Int { @share.depth() }
 
 pub spec fn Stamp.depth(self) -> Int { max(@share_depth(), @version.depth()) }
 
-pub spec fn Stamp.is_too_small_to_fork(self) -> Bool {
-  @share.is_one_piece() and @share.depth() == max_levels
+pub spec fn Stamp.is_too_small_to_fork(self, depth_limit: Int) -> Bool {
+  @share.is_one_piece() and @share.depth() >= min(depth_limit, max_levels)
 }
 
 // How many times one stamp has to be doubled to make `count` more.

@@ -128,7 +128,8 @@ test "any number of them are small, can record events and join back into the who
 
 test "a refusal says why, and names its limit" {
   expect "{Overlap {}}" == "the stamps own overlapping parts of the interval"
-  expect "{ForkLimit {}}" == "the fork would make a stamp deeper than 10000 levels"
+  expect "{ForkLimit {}}"
+    == "the fork would make a stamp deeper than the depth_limit, which is 10000 at most"
   expect "{EventError.count_limit}".ends_with("has reached 9223372036854775807")
   expect "{DecodeError.too_deep(7)}" == "a tree is deeper than the depth_limit of 7"
 }

@@ -94,7 +94,7 @@ pub fn World.new(depth_limit: Size) -> World {
 pub fn World.fork(edit self, i: Size) {
   require i < @replicas.size
 
-  stamp = @replicas[i].stamp.fork()
+  stamp = @replicas[i].stamp.fork(@depth_limit)
   @replicas.push(Replica { stamp, seen: @replicas[i].seen })
 }
 
@@ -102,7 +102,7 @@ pub fn World.fork_many(edit self, i: Size, count: Size) {
   require i < @replicas.size
 
   seen = @replicas[i].seen
-  forks = @replicas[i].stamp.fork_many(count)
+  forks = @replicas[i].stamp.fork_many(count, @depth_limit)
   spec before = @replicas
   spec all = forks
   for at, stamp in take forks {

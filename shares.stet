@@ -61,9 +61,7 @@ pub fn of_halves(take left: Share, take right: Share) -> Share {
 // Divides a share in two, as near to the root as it can. Only a share in one piece gets deeper, and
 // the result is none if there's no `room` for that.
 pub fn Share.divided(self, room: Size) -> (Share, Share)? {
-  proved require @depth() <= room
-
-  claim (result is none) == (@is_one_piece() and @depth() == room)
+  claim (result is none) == (@is_one_piece() and @depth() >= room)
   claim if result is some((a, b)) {
     every point: Point { @owns(point) == (a.owns(point) or b.owns(point)) }
   }
@@ -77,18 +75,22 @@ pub fn Share.divided(self, room: Size) -> (Share, Share)? {
     a is not :nothing and b is not :nothing
   }
 
-  claim if result is some((a, b)) { max(a.depth(), b.depth()) <= min(@depth() + 1, room) }
+  claim if result is some((a, b)) {
+    max(a.depth(), b.depth()) <= if @depth() < room { @depth() + 1 } else { @depth() }
+  }
 
+  // A share that was made under a higher limit may be deeper than `room` already.
+  room_below = max(room - 1, 0)
   match self {
     :nothing => (:nothing, :nothing)
     :whole if room == 0 => none
     :whole => (of_halves(:whole, :nothing), of_halves(:nothing, :whole))
     :split(:nothing, right) => {
-      (first, second) = try right.divided(room - 1)
+      (first, second) = try right.divided(room_below)
       (of_halves(:nothing, first), of_halves(:nothing, second))
     }
     :split(left, :nothing) => {
-      (first, second) = try left.divided(room - 1)
+      (first, second) = try left.divided(room_below)
       (of_halves(first, :nothing), of_halves(second, :nothing))
     }
     :split(left, right) => (of_halves(left, :nothing), of_halves(:nothing, right))

@@ -133,6 +133,12 @@ test "forks that are refused in a later round take nothing from the stamp" {
   expect stamp.fork_many(0).is_empty()
 }
 
+test "a higher depth_limit doesn't let a fork past what can be decoded" {
+  var stamp = forked(10_000)
+  expect stamp.fork(depth_limit: 10_001) fails itc.ForkLimit {}
+  expect stamp.fork_many(1, depth_limit: 10_001) fails itc.ForkLimit {}
+}
+
 test "a stamp at the limit can still fork if it owns two pieces" {
   var stamp = forked(9_998)
   var quarters = stamp.fork_many(3)
