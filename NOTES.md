@@ -9,9 +9,13 @@
 - **How deep may a stamp be?** SPEC.md gives no limit, but `decode` needs one to protect the stack,
   and rule 6 only holds if `fork` has the same one. It's `max_levels`, which is 10,000. A fork that
   would go deeper fails, and a larger `depth_limit` counts as 10,000, so a deeper stamp that was
-  saved before `fork` had its limit can't be read. A native program's stack runs out between 65,000
-  and 70,000 levels, so there's room to raise the limit if any such stamp exists. In a JavaScript
-  build 10,000 levels don't fit, and rule 6 needs the caller to pass a lower `depth_limit`.
+  saved before `fork` had its limit can't be read. A built native program has room for
+  200,000 levels, so the limit could be raised if any such stamp exists.
+- **Does the default have to be safe outside a native program?** It isn't: 10,000 levels don't fit
+  in JavaScript, in Wasm or on a host's 1 MiB thread, and 1,098 zero bytes make `Version.decode`
+  panic in Wasm. There, rule 6 needs the caller to pass a lower `depth_limit`. A default of 1,000
+  would fit in all three, but would refuse a native program's 1,001st fork of one stamp, and its
+  deeper saves. To avoid both, every walk of a tree would have to be rewritten as a loop.
 
 ## Rules that must always hold
 1. A comparison says before, after, equal or concurrent exactly as the true history does.
@@ -20,13 +24,14 @@
 4. An event raises a count in the part that its stamp owns, and changes none outside it.
 5. A stamp is always in its simplest form, and an event leaves the smallest tree that it can.
 6. A stamp that's encoded and decoded is the same stamp, and bad bytes never crash the reader.
-7. No stamp or version is deeper than `max_levels`.
+7. No stamp or version is deeper than `max_levels`, or than a `depth_limit` that every copy passes.
 
 ## Other rules
 - Forking, joining and observing aren't events, so a new fork compares as equal to its parent.
 - A comparison looks only at history, and not at ownership.
 - A count isn't a number of events, since an event may raise one by more than 1.
 - The stamp that's forked keeps the left part of what's divided.
+- A fork that adds no level succeeds, even if the stamp is already deeper than its `depth_limit`.
 - A stamp that was joined into another keeps its history and owns nothing. It can still observe, be
   compared and be encoded, and a fork of it owns nothing too.
 - Bytes that hold a tree that isn't in its simplest form are accepted, and simplified.

@@ -45,8 +45,8 @@ A `Stamp` belongs to one copy. It owns part of an interval, and has a `version`,
 - **Use one seed** for each thing that's copied. Comparing stamps from different seeds means nothing.
 - **Use a stamp's bytes once.** A decoded stamp replaces the one that was encoded. If you decode it twice, or restore a save from before a fork, a join or an event that others have heard of, two events can get the same version. So save a stamp before you send out its version or a fork of it.
 - **Join a copy's stamp back when you discard the copy.** Comparisons stay right if you don't, but its share is lost, and the other stamps can't simplify there.
-- **Don't fork one stamp without end.** Each fork that's still out can add a level. A fork that would make a stamp deeper than `max_levels`, which is 10,000, fails with `ForkLimit`, and `decode` refuses a deeper tree. Its `depth_limit` can lower that limit, but can't raise it.
-- **Lower `depth_limit` if your stack is small.** The calls recurse, and 10,000 levels take about a sixth of a native program's stack. They don't fit in a JavaScript build, where 1,000 do.
+- **Don't fork one stamp without end.** Each fork that's still out can add a level. A fork that would make a stamp deeper than its `depth_limit` fails with `ForkLimit`, and `decode` refuses a deeper tree. That limit is `max_levels`, which is 10,000, unless you pass a lower one.
+- **Pass `depth_limit: 1_000` in JavaScript, in Wasm and in a library that another language calls.** The calls recurse, and 10,000 levels may not fit on those stacks, so with the default about 1 KB of bad bytes can make `decode` panic. Have every copy pass the same limit to `fork`, `fork_many` and both `decode`s, or one may write bytes that another refuses. A browser may need a lower limit still.
 
 Calls take time in proportion to the trees' sizes, at most. A seed is 1 byte, and each of 1,000 stamps from `fork_many` is at most 4. Among 16 copies, after 100,000 random forks, events and joins, the largest stamp was 165 bytes.
 
@@ -54,11 +54,12 @@ Calls take time in proportion to the trees' sizes, at most. A seed is 1 byte, an
 - Start from one seed, and make any sequence of forks (one or many at a time), events, joins, observations and merges. Along the way, copies may be lost, versions sent as bytes, and stamps replaced by what their bytes decode to. Then two stamps, or two versions, compare exactly as the sets of events that they've seen do (proved.stet).
 - No two of those stamps overlap, so joining them never fails. Only a lost copy loses ownership, so a stamp that all the others were joined into owns everything.
 - `fork` and `fork_many` divide a stamp's ownership without losing or sharing any, and if it owned something, all the stamps do. A join hands all of it over.
-- `fork` fails exactly when the stamp owns a single piece that's already `max_levels` deep. `fork_many(n)` returns n stamps with the same history, and makes the ownership at most log2(n + 1) levels deeper, rounded up. It succeeds whenever there's room for that many levels.
+- `fork` fails exactly when the stamp owns a single piece that's already as deep as the limit. `fork_many(n)` returns n stamps with the same history, and makes the ownership at most log2(n + 1) levels deeper, rounded up. It succeeds whenever there's room for that many levels.
 - A join fails exactly when the stamps overlap. A refused `fork`, `fork_many`, `join` or `event` changes nothing.
 - An event raises a count that its stamp owns, lowers none, and changes no others. No other such change leaves a tree with fewer nodes. It fails only if the stamp owns nothing, or all its counts are at 2^63 - 1.
 - Every stamp and version is in its simplest form and within `max_levels`, even a decoded one. Two versions compare as equal exactly when they're `==`.
 - With the default `depth_limit`, the bytes of every stamp and version are accepted, and decode to the same value.
+- If the copies of one seed all pass the same lower limit, none of their stamps or versions gets deeper than that, so their bytes are still accepted. Decoding never returns a deeper one.
 - Whatever bytes and `depth_limit` it's given, decoding ends, and can only panic by running out of stack or memory.
 
 ### Where the proofs stop
@@ -68,6 +69,7 @@ Calls take time in proportion to the trees' sizes, at most. A seed is 1 byte, an
 
 ## What's only tested
 - 10,000 levels fit on a native program's stack, and 100,000 copies at once work (test/large.stet). The decoder gives up at that depth, however high a `depth_limit` you pass.
+- 1,000 levels fit in JavaScript and in Wasm under Node (test/small_stack.sh). No browser was tried.
 - Bytes that are cut short, have data left over or hold too large a count are refused, each with its own error. Bytes that aren't in the simplest form keep their meaning when they're simplified.
 - The bytes, the printed text, the part that a fork keeps and the choice among equally small trees match a plain copy of the paper's equations (tests/paper.tests). No other implementation was at hand to compare with.
 - `fork_many` of a seed leaves no stamp with more than twice another's share. The shares aren't always equal: `fork_many(2)` leaves a quarter, a half and a quarter.

@@ -19,7 +19,7 @@ const narrowest = 2
 const widest = 63
 
 // Trees are walked by recursion, so without a limit a small message from outside could use up the
-// stack. This many levels take about a sixth of a native program's.
+// stack. This many levels fit easily on a native program's, but not on JavaScript's or Wasm's.
 pub const max_levels = 10_000
 
 type Levels = Int where 0 <= it <= max_levels

@@ -1,6 +1,7 @@
 // A caller whose stack is small, and who lowers `depth_limit` as README.md says to.
+// test/small_stack.sh runs these as JavaScript and as Wasm too.
 
-import itc { Stamp }
+import itc { Stamp, Version }
 
 const depth_limit = 1_000
 
@@ -27,4 +28,36 @@ test "a stamp that's over the limit already can give away a piece, but can't hal
   stamp.join(edit eighths[0])
   expect "{stamp.fork(depth_limit: 1)}" == "((0, ((1, 0), 0)), 0)"
   expect stamp.fork(depth_limit: 1) fails itc.ForkLimit {}
+}
+
+test "every call works on the deepest stamps that the limit allows" {
+  var stamp = Stamp.seed()
+  for _ in 1..depth_limit { _ = stamp.fork(depth_limit) }
+  var sibling = stamp.fork(depth_limit)
+  expect stamp.fork(depth_limit) fails itc.ForkLimit {}
+
+  stamp.event()
+  sibling.event()
+  expect stamp.compare(sibling) == :concurrent
+
+  sent = Version.decode(sibling.version.encode(), depth_limit)
+  expect sent == sibling.version
+  stamp.observe(sent)
+
+  var restored = Stamp.decode(stamp.encode(), depth_limit)
+  expect "{restored}" == "{stamp}"
+  restored.join(edit sibling)
+  restored.event()
+  expect restored.compare(stamp) == :after
+
+  // The owner of everything levels the whole tree.
+  var owner = Stamp.seed()
+  owner.observe(sent)
+  owner.event()
+  expect "{owner}" == "(1, 1)"
+}
+
+test "endless nesting is refused before it uses up the stack" {
+  expect Stamp.decode(List.filled(10_000, u8(0xff)), depth_limit) fails :too_deep(1_000)
+  expect Version.decode(List.filled(10_000, u8(0)), depth_limit) fails :too_deep(1_000)
 }

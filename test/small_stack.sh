@@ -1,0 +1,6 @@
+#!/bin/sh
+# JavaScript and Wasm have far less stack than a native test, so this runs the tests of a lower
+# depth_limit there.
+set -eu
+stet test tests/small_stack.tests --js
+stet test tests/small_stack.tests --wasm
