@@ -16,6 +16,9 @@
   panic in Wasm. There, rule 6 needs the caller to pass a lower `depth_limit`. A default of 1,000
   would fit in all three, but would refuse a native program's 1,001st fork of one stamp, and its
   deeper saves. To avoid both, every walk of a tree would have to be rewritten as a loop.
+- **Must stamps stay small whenever few copies are left?** They don't, as in the paper. If each copy
+  forks its successor and is then joined into a third, the 10,000th fails with `ForkLimit`, though
+  only two copies exist. Avoiding that would take a new call, in which two stamps trade ownership.
 
 ## Rules that must always hold
 1. A comparison says before, after, equal or concurrent exactly as the true history does.

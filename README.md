@@ -45,10 +45,11 @@ A `Stamp` belongs to one copy. It owns part of an interval, and has a `version`,
 - **Use one seed** for each thing that's copied. Comparing stamps from different seeds means nothing.
 - **Use a stamp's bytes once.** A decoded stamp replaces the one that was encoded. If you decode it twice, or restore a save from before a fork, a join or an event that others have heard of, two events can get the same version. So save a stamp before you send out its version or a fork of it.
 - **Join a copy's stamp back when you discard the copy.** Comparisons stay right if you don't, but its share is lost, and the other stamps can't simplify there.
-- **Don't fork one stamp without end.** Each fork that's still out can add a level. A fork that would make a stamp deeper than its `depth_limit` fails with `ForkLimit`, and `decode` refuses a deeper tree. That limit is `max_levels`, which is 10,000, unless you pass a lower one.
+- **Join a copy into its parent or its own fork where you can.** Each fork can add a level, which only goes when its two halves are in one stamp again. If each worker forks its successor and is then joined into a server, the stamps grow with every worker, though only two are left. Fork the successor from the server instead.
+- **Don't fork one stamp without end.** A fork that would make a stamp deeper than its `depth_limit` fails with `ForkLimit`, and `decode` refuses a deeper tree. That limit is `max_levels`, which is 10,000, unless you pass a lower one.
 - **Pass `depth_limit: 1_000` in JavaScript, in Wasm and in a library that another language calls.** The calls recurse, and 10,000 levels may not fit on those stacks, so with the default about 1 KB of bad bytes can make `decode` panic. Have every copy pass the same limit to `fork`, `fork_many` and both `decode`s, or one may write bytes that another refuses. A browser may need a lower limit still.
 
-Calls take time in proportion to the trees' sizes, at most. A seed is 1 byte, and each of 1,000 stamps from `fork_many` is at most 4. Among 16 copies, after 100,000 random forks, events and joins, the largest stamp was 165 bytes.
+Calls take time in proportion to the trees' sizes, at most. A seed is 1 byte, and each of 1,000 stamps from `fork_many` is at most 4. Among 16 copies, after 100,000 random forks, events and joins, the largest stamp was 165 bytes. That depends on who joins whom: 10,000 of those successive workers leave the server with 15 KB.
 
 ## What's proved
 - Start from one seed, and make any sequence of forks (one or many at a time), events, joins, observations and merges. Along the way, copies may be lost, versions sent as bytes, and stamps replaced by what their bytes decode to. Then two stamps, or two versions, compare exactly as the sets of events that they've seen do (proved.stet).

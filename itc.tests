@@ -126,6 +126,34 @@ test "any number of them are small, can record events and join back into the who
   expect stamp.owns_all()
 }
 
+test "a copy that's replaced by its fork gets deeper each time, if it's joined into a third" {
+  var home = Stamp.seed()
+  var worker = home.fork()
+  for _ in 1..20 {
+    var leaving = worker
+    worker = leaving.fork(depth_limit: 20)
+    home.join(edit leaving)
+  }
+
+  expect worker.fork(depth_limit: 20) fails ForkLimit {}
+
+  // Joining it and forking again gives it a large share back.
+  home.join(edit worker)
+  expect "{home.fork()}" == "((0, 1), 0)"
+}
+
+test "a copy that's replaced by its fork gets no deeper, if it's joined into that fork" {
+  var home = Stamp.seed()
+  var worker = home.fork()
+  for _ in 0..100 {
+    var leaving = worker
+    worker = leaving.fork(depth_limit: 2)
+    worker.join(edit leaving)
+  }
+
+  expect "{worker}" == "((0, 1), 0)"
+}
+
 test "a refusal says why, and names its limit" {
   expect "{Overlap {}}" == "the stamps own overlapping parts of the interval"
   expect "{ForkLimit {}}"
