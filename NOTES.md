@@ -4,6 +4,13 @@
 - **Which bytes?** SPEC.md asks for a compact encoding and names none. The package uses the bit
   layout of the paper that introduced these clocks (Almeida, Baquero and Fonte, 2008), written from
   memory. encoding.stet sets it out. Check it before exchanging bytes with another implementation.
+- **Should wrong bytes be caught?** They have no checksum, and don't say whether they're a stamp or
+  a version. So the version `(0, 1, 0)` decodes as the stamp `(1, 1)`, a second owner of everything,
+  and about 4 in 10 flipped bits give another version. A tag and a checksum would catch those, at
+  the cost of a few bytes and the paper's layout.
+- **Should `observe` and `join` refuse a history that can't be true?** They take in any. A version
+  that's ahead of a stamp in the stamp's own part shows damage, a forgery or a stamp that was
+  restored from an old save. They could fail on it, where now 16 bytes can stop a stamp's events.
 - **What is "the cheapest place"?** It's taken to be the one that adds the fewest nodes to the tree,
   then the one nearest the root, and then the one on the right.
 - **How deep may a stamp be?** SPEC.md gives no limit, but `decode` needs one to protect the stack,
@@ -38,5 +45,3 @@
 - A stamp that was joined into another keeps its history and owns nothing. It can still observe, be
   compared and be encoded, and a fork of it owns nothing too.
 - Bytes that hold a tree that isn't in its simplest form are accepted, and simplified.
-- The bytes have no checksum, and don't say whether they're a stamp or a version, so damaged bytes
-  may decode as a different value.

@@ -44,6 +44,7 @@ A `Stamp` belongs to one copy. It owns part of an interval, and has a `version`,
 ## What's up to you
 - **Use one seed** for each thing that's copied. Comparing stamps from different seeds means nothing.
 - **Use a stamp's bytes once.** A decoded stamp replaces the one that was encoded. If you decode it twice, or restore a save from before a fork, a join or an event that others have heard of, two events can get the same version. So save a stamp before you send out its version or a fork of it.
+- **Only take in bytes that you trust, and keep track of which kind they are.** They have no checksum, and a version's bytes may decode as a stamp that owns everything, or a stamp's as a version. Observing a false version can't be undone, and one with the largest count stops a stamp from recording any more events.
 - **Join a copy's stamp back when you discard the copy.** Comparisons stay right if you don't, but its share is lost, and the other stamps can't simplify there.
 - **Join a copy into its parent or its own fork where you can.** Each fork can add a level, which only goes when its two halves are in one stamp again. If each worker forks its successor and is then joined into a server, the stamps grow with every worker, though only two are left. Fork the successor from the server instead.
 - **Don't fork one stamp without end.** A fork that would make a stamp deeper than its `depth_limit` fails with `ForkLimit`, and `decode` refuses a deeper tree. That limit is `max_levels`, which is 10,000, unless you pass a lower one.
