@@ -61,3 +61,17 @@ test "endless nesting is refused before it uses up the stack" {
   expect Stamp.decode(List.filled(10_000, u8(0xff)), depth_limit) fails :too_deep(1_000)
   expect Version.decode(List.filled(10_000, u8(0)), depth_limit) fails :too_deep(1_000)
 }
+
+test "with no limit passed, bytes that nest too deeply are refused" {
+  expect Version.decode(List.filled(1_098, u8(0))) fails :too_deep(1_000)
+  expect Version.decode(List.filled(2_058, u8(0))) fails :too_deep(1_000)
+  expect Stamp.decode(List.filled(10_000, u8(0xff))) fails :too_deep(1_000)
+}
+
+test "with no limit passed, a seed forks 1,000 times and no more, and still reads back" {
+  var stamp = Stamp.seed()
+  for _ in 0..1_000 { _ = stamp.fork() }
+  expect stamp.fork() fails itc.ForkLimit {}
+  expect stamp.fork_many(1) fails itc.ForkLimit {}
+  expect "{Stamp.decode(stamp.encode())}" == "{stamp}"
+}
