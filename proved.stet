@@ -79,6 +79,42 @@ pub proof fn version_reads_back(version: Version) {
 
 pub proof fn stamp_reads_back(stamp: Stamp) { claim identical(Stamp.decode(stamp.encode()), stamp) }
 
+// ## With no limit passed
+
+// How deep a tree fits on every target's stack, as test/small_stack.sh shows. It isn't taken from
+// the code, so that raising any call's default breaks a claim.
+const safe_levels = 1_000
+
+// The readers return nothing deeper than that, and read back everything else.
+pub proof fn default_version_reader_is_safe(bytes: [u8], version: Version) {
+  claim if Version.decode(bytes) returns decoded { decoded.depth() <= safe_levels }
+  claim if version.depth() <= safe_levels { Version.decode(version.encode()) == version }
+}
+
+pub proof fn default_stamp_reader_is_safe(bytes: [u8], stamp: Stamp) {
+  claim if Stamp.decode(bytes) returns decoded { decoded.depth() <= safe_levels }
+  claim if stamp.depth() <= safe_levels { identical(Stamp.decode(stamp.encode()), stamp) }
+}
+
+// Only a fork makes anything deeper than what it was given, and it stops at the same depth.
+pub fn default_fork_is_safe(edit stamp: Stamp) -> Stamp {
+  proved require stamp.depth() <= safe_levels
+
+  claim if succeeds { max(stamp.depth(), result.depth()) <= safe_levels }
+
+  stamp.fork()
+}
+
+pub fn default_fork_many_is_safe(edit stamp: Stamp, count: Size) -> List<Stamp> {
+  proved require stamp.depth() <= safe_levels
+
+  claim if succeeds {
+    stamp.depth() <= safe_levels and every fork in result { fork.depth() <= safe_levels }
+  }
+
+  stamp.fork_many(count)
+}
+
 // ## What copies can do
 
 pub fn World.new(depth_limit: Size) -> World {

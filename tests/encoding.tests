@@ -1,12 +1,5 @@
 import itc { Stamp, Version }
-
-// Packs a string of ones and zeros into bytes. Spaces are only for the reader.
-fn packed(spaced: Str) -> List<u8> {
-  bits = spaced.replace(" ", "")
-  bits.pad_end(bits.size.round_up(8), '0').bytes
-    .chunks(8)
-    .map(byte => u8(byte.parse_digits(2) else panic("not bits")))
-}
+import ./bits { packed }
 
 // 2^63 - 1 is the fourth of the numbers that have 63 bits.
 fn largest_count() -> Text { "1 {"1".repeat(61)} 0 {"0".repeat(61)}11" }

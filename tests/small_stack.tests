@@ -2,6 +2,8 @@
 // test/small_stack.sh runs these as JavaScript and as Wasm too.
 
 import itc { Stamp, Version }
+import random
+import ./bits { packed }
 
 const depth_limit = 1_000
 
@@ -73,5 +75,58 @@ test "with no limit passed, a seed forks 1,000 times and no more, and still read
   for _ in 0..1_000 { _ = stamp.fork() }
   expect stamp.fork() fails itc.ForkLimit {}
   expect stamp.fork_many(1) fails itc.ForkLimit {}
+  expect "{Stamp.decode(stamp.encode())}" == "{stamp}"
+}
+
+// The bits of a tree that many levels deep. Each level is one of `splits`, which has the bits that
+// go before and after the level below it.
+fn nested(edit rng: random.Rng, levels: Size, splits: [(Str, Str)], deepest: Str) -> Text {
+  picks = List.filled_by(levels - 1, _ => rng.below(splits.size))
+  before = picks.map(pick => splits[pick].0).join("")
+  after = picks.reversed().map(pick => splits[pick].1).join("")
+  before + deepest + after
+}
+
+fn deep_share(edit rng: random.Rng, levels: Size) -> Text {
+  nested(edit rng, levels, [("01", ""), ("10", ""), ("11 001", ""), ("11", "001")], "10 001")
+}
+
+fn deep_counts(edit rng: random.Rng, levels: Size) -> Text {
+  splits = [
+    ("0 00", ""),
+    ("0 01", ""),
+    ("0 10 1001", ""),
+    ("0 10", "1001"),
+    ("0 11 00 1001", ""),
+    ("0 11 01 1001", ""),
+    ("0 11 1 1001 1001", ""),
+    ("0 11 1 1001", "1001"),
+  ]
+  nested(edit rng, levels, splits, "0 01 1001")
+}
+
+test "with no limit passed, a tree of any shape is refused if it's over 1,000 levels" (seed: u64) {
+  var rng = random.new(seed)
+  levels = each(1_001, 4_000)
+  share = deep_share(edit rng, levels)
+  counts = deep_counts(edit rng, levels)
+  expect Version.decode(packed(counts)) fails :too_deep(1_000)
+  expect Stamp.decode(packed("001 {counts}")) fails :too_deep(1_000)
+  expect Stamp.decode(packed("{share} 1000")) fails :too_deep(1_000)
+}
+
+test "with no limit passed, a stamp of any shape with 1,000 levels is used and restored" (
+  seed: u64,
+) {
+  var rng = random.new(seed)
+  share = deep_share(edit rng, 1_000)
+  var stamp = Stamp.decode(packed(share + deep_counts(edit rng, 1_000)))
+  var sibling = stamp.fork()
+  stamp.event()
+  sibling.event()
+  expect stamp.compare(sibling) == :concurrent
+
+  sibling.observe(Version.decode(stamp.version.encode()))
+  stamp.join(edit sibling)
   expect "{Stamp.decode(stamp.encode())}" == "{stamp}"
 }
