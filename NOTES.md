@@ -13,16 +13,6 @@
   restored from an old save. They could fail on it, where now 16 bytes can stop a stamp's events.
 - **What is "the cheapest place"?** It's taken to be the one that adds the fewest nodes to the tree,
   then the one nearest the root, and then the one on the right.
-- **How deep may a stamp be?** SPEC.md gives no limit, but `decode` needs one to protect the stack,
-  and rule 6 only holds if `fork` has the same one. It's `max_levels`, which is 10,000. A fork that
-  would go deeper fails, and a larger `depth_limit` counts as 10,000, so a deeper stamp that was
-  saved before `fork` had its limit can't be read. A built native program has room for
-  200,000 levels, so the limit could be raised if any such stamp exists.
-- **Does the default have to be safe outside a native program?** It isn't: 10,000 levels don't fit
-  in JavaScript, in Wasm or on a host's 1 MiB thread, and 1,098 zero bytes make `Version.decode`
-  panic in Wasm. There, rule 6 needs the caller to pass a lower `depth_limit`. A default of 1,000
-  would fit in all three, but would refuse a native program's 1,001st fork of one stamp, and its
-  deeper saves. To avoid both, every walk of a tree would have to be rewritten as a loop.
 - **Must stamps stay small whenever few copies are left?** They don't, as in the paper. If each copy
   forks its successor and is then joined into a third, the 10,000th fails with `ForkLimit`, though
   only two copies exist. Avoiding that would take a new call, in which two stamps trade ownership.
@@ -33,7 +23,9 @@
 3. Stamps whose ownership overlaps are never joined, and a call that's refused changes nothing.
 4. An event raises a count in the part that its stamp owns, and changes none outside it.
 5. A stamp is always in its simplest form, and an event leaves the smallest tree that it can.
-6. A stamp that's encoded and decoded is the same stamp, and bad bytes never crash the reader.
+6. A stamp that's encoded and decoded is the same stamp. With no limit passed, no bytes crash the
+   reader, and whatever copies save they can restore, natively, in JavaScript and in Wasm. With a
+   limit of `max_levels`, every stamp and version reads back.
 7. No stamp or version is deeper than `max_levels`, or than a `depth_limit` that every copy passes.
 
 ## Other rules

@@ -47,8 +47,8 @@ A `Stamp` belongs to one copy. It owns part of an interval, and has a `version`,
 - **Only take in bytes that you trust, and keep track of which kind they are.** They have no checksum, and a version's bytes may decode as a stamp that owns everything, or a stamp's as a version. Observing a false version can't be undone, and one with the largest count stops a stamp from recording any more events.
 - **Join a copy's stamp back when you discard the copy.** Comparisons stay right if you don't, but its share is lost, and the other stamps can't simplify there.
 - **Join a copy into its parent or its own fork where you can.** Each fork can add a level, which only goes when its two halves are in one stamp again. If each worker forks its successor and is then joined into a server, the stamps grow with every worker, though only two are left. Fork the successor from the server instead.
-- **Don't fork one stamp without end.** A fork that would make a stamp deeper than its `depth_limit` fails with `ForkLimit`, and `decode` refuses a deeper tree. That limit is `max_levels`, which is 10,000, unless you pass a lower one.
-- **Pass `depth_limit: 1_000` in JavaScript, in Wasm and in a library that another language calls.** The calls recurse, and 10,000 levels may not fit on those stacks, so with the default about 1 KB of bad bytes can make `decode` panic. Have every copy pass the same limit to `fork`, `fork_many` and both `decode`s, or one may write bytes that another refuses. A browser may need a lower limit still.
+- **Don't fork one stamp without end.** A fork that would make a stamp deeper than its `depth_limit` fails with `ForkLimit`, and `decode` refuses a deeper tree. That limit is 1,000 on every target, unless you pass another, up to `max_levels`, which is 10,000. So a hub's 1,001st `fork` needs a limit passed, and so does opening a save that's deeper than 1,000 levels, even one from an earlier release. Have every copy pass the same limit to `fork`, `fork_many` and both `decode`s, or one may write bytes that another refuses.
+- **Only raise `depth_limit` in a native Stet program,** where any limit is safe. The calls recurse, and more than 1,000 levels may not fit on the stack in JavaScript, in Wasm or in a library that another language calls. There, with a limit of 10,000, about 1 KB of bad bytes can make `decode` panic. A browser may need a limit below the default.
 
 Calls take time in proportion to the trees' sizes, at most. A seed is 1 byte, and each of 1,000 stamps from `fork_many` is at most 4. Among 16 copies, after 100,000 random forks, events and joins, the largest stamp was 165 bytes. That depends on who joins whom: 10,000 of those successive workers leave the server with 15 KB.
 
@@ -60,8 +60,8 @@ Calls take time in proportion to the trees' sizes, at most. A seed is 1 byte, an
 - A join fails exactly when the stamps overlap. A refused `fork`, `fork_many`, `join` or `event` changes nothing.
 - An event raises a count that its stamp owns, lowers none, and changes no others. No other such change leaves a tree with fewer nodes. It fails only if the stamp owns nothing, or all its counts are at 2^63 - 1.
 - Every stamp and version is in its simplest form and within `max_levels`, even a decoded one. Two versions compare as equal exactly when they're `==`.
-- With the default `depth_limit`, the bytes of every stamp and version are accepted, and decode to the same value.
-- If the copies of one seed all pass the same lower limit, none of their stamps or versions gets deeper than that, so their bytes are still accepted. Decoding never returns a deeper one.
+- With a `depth_limit` of `max_levels`, the bytes of every stamp and version are accepted, and decode to the same value.
+- If the copies of one seed all pass the same limit, none of their stamps or versions gets deeper than that, so their bytes are still accepted. Decoding never returns a deeper one. If they pass none, that holds with a limit of 1,000.
 - Whatever bytes and `depth_limit` it's given, decoding ends, and can only panic by running out of stack or memory.
 
 ### Where the proofs stop
@@ -71,7 +71,7 @@ Calls take time in proportion to the trees' sizes, at most. A seed is 1 byte, an
 
 ## What's only tested
 - 10,000 levels fit on a native program's stack, and 100,000 copies at once work (test/large.stet). The decoder gives up at that depth, however high a `depth_limit` you pass.
-- 1,000 levels fit in JavaScript and in Wasm under Node (test/small_stack.sh). No browser was tried.
+- The default of 1,000 levels fits in JavaScript and in Wasm under Node, and deeper bytes are refused there without a crash (test/small_stack.sh). No browser was tried.
 - Bytes that are cut short, have data left over or hold too large a count are refused, each with its own error. Bytes that aren't in the simplest form keep their meaning when they're simplified.
 - The bytes, the printed text, the part that a fork keeps and the choice among equally small trees match a plain copy of the paper's equations (tests/paper.tests). No other implementation was at hand to compare with.
 - `fork_many` of a seed leaves no stamp with more than twice another's share. The shares aren't always equal: `fork_many(2)` leaves a quarter, a half and a quarter.

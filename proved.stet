@@ -4,7 +4,7 @@
 // beside its stamp. It has a method for each thing that copies can do, and each method preserves
 // the World's claims, so the laws below hold after any sequence of them.
 
-import ./itc { Point, Stamp, Version, order_of }
+import ./itc { Point, Stamp, Version, max_levels, order_of }
 
 // A version, and the events that truly led to it, by their positions in the World's list.
 data Snapshot { version: Version, seen: Set<Int> }
@@ -72,12 +72,14 @@ pub proof fn last_owner_has_everything(world: World, i: Size) {
   claim world.replicas[i].stamp.owns_all()
 }
 
-// Every version and stamp reads back from its bytes, whether or not it came from a World.
+// With the highest limit, every version and stamp reads back, whether or not it came from a World.
 pub proof fn version_reads_back(version: Version) {
-  claim Version.decode(version.encode()) == version
+  claim Version.decode(version.encode(), max_levels) == version
 }
 
-pub proof fn stamp_reads_back(stamp: Stamp) { claim identical(Stamp.decode(stamp.encode()), stamp) }
+pub proof fn stamp_reads_back(stamp: Stamp) {
+  claim identical(Stamp.decode(stamp.encode(), max_levels), stamp)
+}
 
 // ## With no limit passed
 

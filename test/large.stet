@@ -1,6 +1,6 @@
 // Runs every call on the widest and deepest stamps, and through a long life of forks and joins.
 
-import itc { Stamp, Version }
+import itc { Stamp, Version, max_levels }
 import random
 
 data Wrong { what: Text }
@@ -35,21 +35,27 @@ fn wide(copies: Size) -> Text {
 // One stamp is forked until it's as deep as it can be, and the forks are lost.
 fn deep() -> Text {
   var stamp = Stamp.seed()
-  for _ in 1..itc.max_levels { _ = stamp.fork() }
-  var sibling = stamp.fork()
-  has_forked = stamp.fork().owns_any() catch _ { false }
+  for _ in 1..max_levels { _ = stamp.fork(max_levels) }
+  var sibling = stamp.fork(max_levels)
+  has_forked = stamp.fork(max_levels).owns_any() catch _ { false }
   check(not has_forked, "a fork past the limit is refused")
+
+  saved = stamp.encode()
+  opens_by_default = Stamp.decode(saved).owns_any() catch :too_deep(1_000) { false }
+  check(not opens_by_default, "a deep save needs a limit passed")
+  check("{Stamp.decode(saved, max_levels)}" == "{stamp}", "a deep save opens with one")
+
   stamp.event()
   sibling.event()
   check(stamp.compare(sibling) == :concurrent, "deep siblings are concurrent")
 
   bytes = stamp.encode()
-  var restored = Stamp.decode(bytes)
+  var restored = Stamp.decode(bytes, max_levels)
   check("{restored}" == "{stamp}", "a deep stamp reads back")
   restored.join(edit sibling)
   restored.event()
   check(restored.compare(stamp) == :after, "a deep join comes after its parts")
-  "{itc.max_levels} levels deep, in a stamp of {bytes.size} bytes"
+  "{max_levels} levels deep, in a stamp of {bytes.size} bytes"
 }
 
 // In each round one copy forks, one changes, and one joins another.

@@ -1,4 +1,4 @@
-import itc { Stamp, Version }
+import itc { Stamp, Version, max_levels }
 import ./bits { packed }
 
 // 2^63 - 1 is the fourth of the numbers that have 63 bits.
@@ -72,12 +72,12 @@ test "a tree is read up to the depth limit, and no further" {
 }
 
 test "endless nesting is refused by default" {
-  expect Stamp.decode(List.filled(1_000_000, u8(0xff))) fails :too_deep(10_000)
-  expect Version.decode(List.filled(1_000_000, u8(0))) fails :too_deep(10_000)
+  expect Stamp.decode(List.filled(1_000_000, u8(0xff))) fails :too_deep(1_000)
+  expect Version.decode(List.filled(1_000_000, u8(0))) fails :too_deep(1_000)
 }
 
 test "endless nesting is refused whatever limit is passed" {
-  limit = each(10_001, 100_000_000, 1 << 56)
+  limit = each(10_000, 10_001, 100_000_000, 1 << 56)
   expect Stamp.decode(List.filled(1_000_000, u8(0xff)), limit) fails :too_deep(10_000)
   expect Version.decode(List.filled(1_000_000, u8(0)), limit) fails :too_deep(10_000)
 }
@@ -99,31 +99,34 @@ test "a stamp that's decoded twice can't be joined to itself" {
 }
 
 // What's left of a seed after that many forks. Making them all would take seconds.
-fn forked(times: Size) -> Stamp { Stamp.decode(packed("{"10".repeat(times)} 001 1000")) }
+fn forked(times: Size) -> Stamp {
+  Stamp.decode(packed("{"10".repeat(times)} 001 1000"), max_levels)
+}
 
 test "the deepest stamp that forks can make reads back, and one more fork is refused" {
   var stamp = forked(9_999)
-  var sibling = stamp.fork()
+  var sibling = stamp.fork(max_levels)
   stamp.event()
   saved = stamp.encode()
-  expect "{Stamp.decode(saved)}" == "{stamp}"
-  expect Version.decode(stamp.version.encode()) == stamp.version
+  expect Stamp.decode(saved) fails :too_deep(1_000)
+  expect "{Stamp.decode(saved, max_levels)}" == "{stamp}"
+  expect Version.decode(stamp.version.encode(), max_levels) == stamp.version
 
-  expect stamp.fork() fails itc.ForkLimit {}
-  expect sibling.fork() fails itc.ForkLimit {}
+  expect stamp.fork(max_levels) fails itc.ForkLimit {}
+  expect sibling.fork(max_levels) fails itc.ForkLimit {}
   expect stamp.encode() == saved
 
   stamp.join(edit sibling)
-  expect stamp.fork().owns_any()
+  expect stamp.fork(max_levels).owns_any()
 }
 
 test "forks that are refused in a later round take nothing from the stamp" {
   var stamp = forked(9_998)
   saved = stamp.encode()
-  expect stamp.fork_many(4) fails itc.ForkLimit {}
+  expect stamp.fork_many(4, max_levels) fails itc.ForkLimit {}
   expect stamp.encode() == saved
-  expect stamp.fork_many(3).size == 3
-  expect stamp.fork_many(0).is_empty()
+  expect stamp.fork_many(3, max_levels).size == 3
+  expect stamp.fork_many(0, max_levels).is_empty()
 }
 
 test "a higher depth_limit doesn't let a fork past what can be decoded" {
@@ -134,8 +137,8 @@ test "a higher depth_limit doesn't let a fork past what can be decoded" {
 
 test "a stamp at the limit can still fork if it owns two pieces" {
   var stamp = forked(9_998)
-  var quarters = stamp.fork_many(3)
+  var quarters = stamp.fork_many(3, max_levels)
   stamp.join(edit quarters[2])
-  expect stamp.fork().owns_any()
-  expect stamp.fork() fails itc.ForkLimit {}
+  expect stamp.fork(max_levels).owns_any()
+  expect stamp.fork(max_levels) fails itc.ForkLimit {}
 }

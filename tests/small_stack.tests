@@ -1,4 +1,4 @@
-// A caller whose stack is small, and who lowers `depth_limit` as README.md says to.
+// A caller whose stack is small, and who passes no `depth_limit`, or one of at most 1,000.
 // test/small_stack.sh runs these as JavaScript and as Wasm too.
 
 import itc { Stamp, Version }
@@ -8,12 +8,13 @@ import ./bits { packed }
 const depth_limit = 1_000
 
 test "with a lower depth_limit, a stamp that was saved can still be restored" {
+  limit = each(100, depth_limit)
   var stamp = Stamp.seed()
-  for _ in 0..=depth_limit {
-    _ = stamp.fork(depth_limit) catch _ { break }
+  for _ in 0..=limit {
+    _ = stamp.fork(limit) catch _ { break }
   }
 
-  expect "{Stamp.decode(stamp.encode(), depth_limit)}" == "{stamp}"
+  expect "{Stamp.decode(stamp.encode(), limit)}" == "{stamp}"
 }
 
 test "fork_many keeps to the limit too" {
@@ -115,9 +116,7 @@ test "with no limit passed, a tree of any shape is refused if it's over 1,000 le
   expect Stamp.decode(packed("{share} 1000")) fails :too_deep(1_000)
 }
 
-test "with no limit passed, a stamp of any shape with 1,000 levels is used and restored" (
-  seed: u64,
-) {
+test "with no limit passed, a stamp of any shape works at 1,000 levels" (seed: u64) {
   var rng = random.new(seed)
   share = deep_share(edit rng, 1_000)
   var stamp = Stamp.decode(packed(share + deep_counts(edit rng, 1_000)))
