@@ -99,6 +99,17 @@ pub Overlap is Shown {
   fn text(self) -> Text { "the stamps own overlapping parts of the interval" }
 }
 
+// A version has a higher count than a stamp's, in the part that the stamp owns. Only the owner can
+// raise those counts, so the two can't come from one true history.
+pub data ImpossibleHistory {}
+
+pub ImpossibleHistory is Shown {
+  fn text(self) -> Text {
+    "a version is ahead of a stamp in the stamp's own part of the interval, "
+      + "probably because of an old save, another seed or damaged bytes"
+  }
+}
+
 // A stamp's part of the interval has been halved as often as `depth_limit` allows.
 pub data ForkLimit {}
 
@@ -238,7 +249,7 @@ pub fn Stamp.event(edit self) fails EventError {
 
 // Takes in the other stamp's history and all of its ownership. The other keeps its history, but
 // can record no more events.
-pub fn Stamp.join(edit self, edit other: Stamp) fails Overlap {
+pub fn Stamp.join(edit self, edit other: Stamp) fails Overlap | ImpossibleHistory {
   claim fails == (old self).overlaps(old other)
   claim if fails { identical(self, old self) and identical(other, old other) }
   claim if succeeds { @version == (old @version).merged(other.version) }
@@ -256,7 +267,7 @@ pub fn Stamp.join(edit self, edit other: Stamp) fails Overlap {
 }
 
 // Takes in the history of a copy that carries on, as when a message arrives from it.
-pub fn Stamp.observe(edit self, version: Version) {
+pub fn Stamp.observe(edit self, version: Version) fails ImpossibleHistory {
   claim every point: Point { @owns(point) == (old self).owns(point) }
   claim @version == (old @version).merged(version)
   claim @depth() <= max((old self).depth(), version.depth())

@@ -156,6 +156,7 @@ test "a copy that's replaced by its fork gets no deeper, if it's joined into tha
 
 test "a refusal says why, and names its limit" {
   expect "{Overlap {}}" == "the stamps own overlapping parts of the interval"
+  expect "{ImpossibleHistory {}}".ends_with("an old save, another seed or damaged bytes")
   expect "{ForkLimit {}}"
     == "the fork would make a stamp deeper than the depth_limit, which is 10000 at most"
   expect "{EventError.count_limit}".ends_with("has reached 9223372036854775807")

@@ -79,9 +79,7 @@ fn churn(rounds: Size) -> Text {
   "{rounds} copies come and go among {copies}, and the largest stamp has {largest} bytes"
 }
 
-fn timed(
-  run: fn() -> Text fails Wrong | itc.DecodeError | itc.EventError | itc.ForkLimit | itc.Overlap,
-) {
+fn timed<E>(run: fn() -> Text fails E) {
   start = Clock.monotonic()
   report = run()
   Console.print("{report}: {Clock.monotonic() - start}")

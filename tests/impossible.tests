@@ -1,0 +1,78 @@
+// Histories that can't be true: old saves, other seeds and damaged bytes.
+
+import codec
+import itc { ImpossibleHistory, Overlap, Stamp, Version }
+import ./bits { packed }
+
+fn left_half() -> Stamp {
+  var stamp = Stamp.seed()
+  _ = stamp.fork()
+  stamp
+}
+
+// The phone has seen two events that the laptop's save is too old to have.
+fn restored_laptop_and_phone() -> (Stamp, Stamp) {
+  var laptop = Stamp.seed()
+  var phone = laptop.fork()
+  saved = laptop.encode()
+  laptop.event()
+  laptop.event()
+  phone.observe(laptop.version)
+  (Stamp.decode(saved), phone)
+}
+
+test "a copy that's restored from an old save can't observe or join one that knows better" {
+  var (laptop, phone) = restored_laptop_and_phone()
+  laptop.event()
+  expect laptop.observe(phone.version) fails ImpossibleHistory {}
+  expect laptop.join(edit phone) fails ImpossibleHistory {}
+  expect phone.join(edit laptop) fails ImpossibleHistory {}
+  expect "{laptop}" == "((1, 0), (0, 1, 0))"
+  expect "{phone}" == "((0, 1), (0, 2, 0))"
+}
+
+test "a version with the largest count can't stop a stamp's events" {
+  bytes = codec.from_hex("fffffffffffffffc000000000000000c") else panic("not hex")
+  largest = Version.decode(bytes)
+  expect "{largest}" == "9223372036854775807"
+
+  var stamp = left_half()
+  expect stamp.observe(largest) fails ImpossibleHistory {}
+  stamp.event()
+  expect "{stamp}" == "((1, 0), (0, 1, 0))"
+}
+
+test "a version may be level with a stamp in its own part, but not ahead in any of it" {
+  level = Version.decode(packed("0 11 00 1001 1 10 000"))
+  ahead = Version.decode(packed("0 01 0 00 1010"))
+  expect "{level} {ahead}" == "(1, 0, 4) (0, (0, 0, 2), 0)"
+
+  var stamp = left_half()
+  stamp.event()
+  for version in [level, level, Version.empty()] {
+    stamp.observe(version)
+    expect "{stamp}" == "((1, 0), (1, 0, 4))"
+  }
+
+  expect stamp.observe(ahead) fails ImpossibleHistory {}
+  expect "{stamp}" == "((1, 0), (1, 0, 4))"
+}
+
+test "a stamp that owns nothing may observe anything, and a new seed only the empty version" {
+  seven = Version.decode(packed("1 10 011"))
+  var watcher = Stamp.decode(packed("000 1000"))
+  watcher.observe(seven)
+  expect "{watcher}" == "(0, 7)"
+
+  var seed = Stamp.seed()
+  expect seed.observe(seven) fails ImpossibleHistory {}
+  seed.observe(Version.empty())
+  expect "{seed}" == "(1, 0)"
+}
+
+test "stamps that overlap fail with Overlap, even if one is ahead in the other's part" {
+  var first = Stamp.seed(), second = Stamp.seed()
+  second.event()
+  expect first.join(edit second) fails Overlap {}
+  expect second.join(edit first) fails Overlap {}
+}
