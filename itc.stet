@@ -83,6 +83,12 @@ pub fn Version.merged(self, other: Version) -> Version {
 pub unique type Stamp { share: Share, pub readonly version: Version }
   claim @share.is_simplest()
   claim @share.depth() <= max_levels
+  // Only a stamp's own events change the counts in the part that it already owns.
+  claim every pub method except [event] {
+    every point: Point {
+      if (old self).owns(point) { @version.at(point) == (old @version).at(point) }
+    }
+  }
 
 pub Stamp is Shown {
   fn text(self) -> Text {
@@ -250,7 +256,12 @@ pub fn Stamp.event(edit self) fails EventError {
 // Takes in the other stamp's history and all of its ownership. The other keeps its history, but
 // can record no more events.
 pub fn Stamp.join(edit self, edit other: Stamp) fails Overlap | ImpossibleHistory {
-  claim fails == (old self).overlaps(old other)
+  spec is_overlap = (old self).overlaps(old other)
+  spec is_impossible =
+    (old self).rules_out(old other.version) or (old other).rules_out(old @version)
+
+  claim (fails Overlap) == is_overlap
+  claim (fails ImpossibleHistory) == (is_impossible and not is_overlap)
   claim if fails { identical(self, old self) and identical(other, old other) }
   claim if succeeds { @version == (old @version).merged(other.version) }
   claim other.version == old other.version
@@ -261,6 +272,11 @@ pub fn Stamp.join(edit self, edit other: Stamp) fails Overlap | ImpossibleHistor
     }
   }
 
+  // The counts don't change in the part that's handed over.
+  claim every point: Point {
+    if succeeds and (old other).owns(point) { @version.at(point) == other.version.at(point) }
+  }
+
   @share = @share.united(other.share) else fail Overlap {}
   other.share = :nothing
   @observe(other.version)
@@ -268,8 +284,10 @@ pub fn Stamp.join(edit self, edit other: Stamp) fails Overlap | ImpossibleHistor
 
 // Takes in the history of a copy that carries on, as when a message arrives from it.
 pub fn Stamp.observe(edit self, version: Version) fails ImpossibleHistory {
+  claim fails == (old self).rules_out(version)
+  claim if fails { identical(self, old self) }
   claim every point: Point { @owns(point) == (old self).owns(point) }
-  claim @version == (old @version).merged(version)
+  claim if succeeds { @version == (old @version).merged(version) }
   claim @depth() <= max((old self).depth(), version.depth())
 
   @version = @version.merged(version)
@@ -363,6 +381,11 @@ pub spec fn Stamp.owns(self, point: Point) -> Bool { @share.owns(point) }
 
 pub spec fn Stamp.overlaps(self, other: Stamp) -> Bool {
   any point: Point { @owns(point) and other.owns(point) }
+}
+
+// Whether the version has a higher count than the stamp's, somewhere in the part that it owns.
+pub spec fn Stamp.rules_out(self, version: Version) -> Bool {
+  any point: Point { @owns(point) and version.at(point) > @version.at(point) }
 }
 
 pub spec fn Stamp.share_depth(self) -> Int { @share.depth() }

@@ -184,6 +184,9 @@ pub fn World.keep(edit self, i: Size) {
 pub fn World.observe(edit self, i: Size, k: Size) {
   require i < @replicas.size, k < @kept.size
 
+  // A true version is never refused, however late or often it arrives.
+  claim succeeds
+
   @replicas[i].stamp.observe(@kept[k].version)
   @replicas[i].seen.add_all(@kept[k].seen)
 }

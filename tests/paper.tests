@@ -220,3 +220,73 @@ test "any stamp from another writer is simplified, and carries on as the paper s
     tree = event(id, tree)
   }
 }
+
+// The paper refuses nothing. To say what's refused, these cut the interval into `size` equal cells,
+// and give each cell's ownership or count.
+fn owned_cells(id: Id, size: Size) -> List<Bool> {
+  :pair(l, r) = id else return List.filled(size, id is :one)
+  owned_cells(l, size / 2) + owned_cells(r, size / 2)
+}
+
+fn cell_counts(e: Tree, size: Size) -> List<Int> {
+  :node(n, l, r) = e else return List.filled(size, parts(e).0)
+  cell_counts(lift(l, n), size / 2) + cell_counts(lift(r, n), size / 2)
+}
+
+const twin_levels = 3
+const cells = 1 << twin_levels
+
+fn random_twin(edit rng: random.Rng) -> Twin {
+  (id_levels, tree_levels) = (rng.below(twin_levels + 1), rng.below(twin_levels + 1))
+  id = simplest_id(random_id(edit rng, id_levels))
+  tree = simplest_tree(random_tree(edit rng, tree_levels))
+  Twin { stamp: Stamp.decode(bytes_of(id_bits(id) + tree_bits(tree))), id, tree }
+}
+
+fn Twin.is_in_step(self) -> Bool { "{@stamp}" == "({id_text(@id)}, {tree_text(@tree)})" }
+
+fn Twin.overlaps(self, other: Twin) -> Bool {
+  (ours, theirs) = (owned_cells(@id, cells), owned_cells(other.id, cells))
+  List.filled_by(cells, i => ours[i] and theirs[i]).has(true)
+}
+
+fn Twin.refuses(self, other: Twin) -> Bool {
+  owned = owned_cells(@id, cells)
+  (ours, theirs) = (cell_counts(@tree, cells), cell_counts(other.tree, cells))
+  List.filled_by(cells, i => owned[i] and theirs[i] > ours[i]).has(true)
+}
+
+test "any version is observed, unless it's ahead in a cell that the stamp owns" (seed: u64) {
+  var rng = random.new(seed)
+  for _ in 0..20 {
+    var twin = random_twin(edit rng)
+    sender = random_twin(edit rng)
+    if twin.refuses(sender) {
+      expect twin.stamp.observe(sender.stamp.version) fails itc.ImpossibleHistory {}
+    } else {
+      twin.stamp.observe(sender.stamp.version)
+      twin.tree = join(twin.tree, sender.tree)
+    }
+
+    expect twin.is_in_step()
+  }
+}
+
+test "any stamps are joined, unless they overlap or either refuses the other" (seed: u64) {
+  var rng = random.new(seed)
+  for _ in 0..20 {
+    var a = random_twin(edit rng), b = random_twin(edit rng)
+    if a.overlaps(b) {
+      expect a.stamp.join(edit b.stamp) fails itc.Overlap {}
+    } else if a.refuses(b) or b.refuses(a) {
+      expect a.stamp.join(edit b.stamp) fails itc.ImpossibleHistory {}
+    } else {
+      a.stamp.join(edit b.stamp)
+      a.id = sum(a.id, b.id)
+      a.tree = join(a.tree, b.tree)
+      b.id = :zero
+    }
+
+    expect a.is_in_step() and b.is_in_step()
+  }
+}
