@@ -8,9 +8,6 @@
   a version. So the version `(0, 1, 0)` decodes as the stamp `(1, 1)`, a second owner of everything,
   and about 4 in 10 flipped bits give another version. A tag and a checksum would catch those, at
   the cost of a few bytes and the paper's layout.
-- **Should `observe` and `join` refuse a history that can't be true?** They take in any. A version
-  that's ahead of a stamp in the stamp's own part shows damage, a forgery or a stamp that was
-  restored from an old save. They could fail on it, where now 16 bytes can stop a stamp's events.
 - **What is "the cheapest place"?** It's taken to be the one that adds the fewest nodes to the tree,
   then the one nearest the root, and then the one on the right.
 - **Must stamps stay small whenever few copies are left?** They don't, as in the paper. If each copy
@@ -27,6 +24,10 @@
    reader, and whatever copies save they can restore, natively, in JavaScript and in Wasm. With a
    limit of `max_levels`, every stamp and version reads back.
 7. No stamp or version is deeper than `max_levels`, or than a `depth_limit` that every copy passes.
+8. Observing or joining never raises a count in the part that a stamp already owned. A call that
+   would is refused with `ImpossibleHistory`, unless it's a join of stamps that overlap.
+9. Copies of one seed that use each save once, in place of an unchanged stamp, are never refused an
+   `observe` or a `join`, however late or often a version arrives.
 
 ## Other rules
 - Forking, joining and observing aren't events, so a new fork compares as equal to its parent.

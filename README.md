@@ -33,8 +33,8 @@ A `Stamp` belongs to one copy. It owns part of an interval, and has a `version`,
 | `stamp.fork()` | Returns a stamp for a new copy, with some of this one's ownership, or fails with `ForkLimit`. |
 | `stamp.fork_many(n)` | Returns n of them, far smaller than n calls of `fork` would make. If it fails, it makes none. |
 | `stamp.event()` | Records a change. It fails with an `EventError` if the stamp owns nothing. |
-| `stamp.observe(version)` | Takes in the history of a copy that carries on. |
-| `stamp.join(edit other)` | Takes in the other's history and all its ownership, or fails with `Overlap`. |
+| `stamp.observe(version)` | Takes in the history of a copy that carries on. It fails with `ImpossibleHistory` if the version is ahead in the part that the stamp owns. |
+| `stamp.join(edit other)` | Takes in the other's history and all its ownership. It fails with `Overlap`, or else with `ImpossibleHistory` if either would refuse the other's version. |
 | `a.compare(b)` | Returns the `Order` of two stamps, or of two versions. |
 | `stamp.owns_any()`, `stamp.owns_all()` | Say whether it owns something, and everything. |
 | `Version.empty()`, `a.merged(b)` | Return the version with no events, and the one with the events of both. |
@@ -44,7 +44,9 @@ A `Stamp` belongs to one copy. It owns part of an interval, and has a `version`,
 ## What's up to you
 - **Use one seed** for each thing that's copied. Comparing stamps from different seeds means nothing.
 - **Use a stamp's bytes once.** A decoded stamp replaces the one that was encoded. If you decode it twice, or restore a save from before a fork, a join or an event that others have heard of, two events can get the same version. So save a stamp before you send out its version or a fork of it.
-- **Only take in bytes that you trust, and keep track of which kind they are.** They have no checksum, and a version's bytes may decode as a stamp that owns everything, or a stamp's as a version. Observing a false version can't be undone, and one with the largest count stops a stamp from recording any more events.
+- **Only take in bytes that you trust, and keep track of which kind they are.** They have no checksum, and a version's bytes may decode as a stamp that owns everything, or a stamp's as a version. Observing a false version can't be undone.
+- **If a copy is restored from an old save, drop its stamp, and take a new fork from a healthy copy.** The fork has that copy's history, so take its data too, and record any edits that you keep as a new event.
+- **Don't count on `ImpossibleHistory` to find every mistake.** It points to an old save, another seed or damaged bytes, but a stamp can only check the part that it owns. It can miss an old save, such as one that has since recorded as many events as it forgot, and it accepts a version that's false only in other copies' parts. A copy that takes in such a version passes it on, and may then be refused by those parts' owners. So the stamp that refuses may be the healthy one. `compare` and `merged` take any versions.
 - **Join a copy's stamp back when you discard the copy.** Comparisons stay right if you don't, but its share is lost, and the other stamps can't simplify there.
 - **Join a copy into its parent or its own fork where you can.** Each fork can add a level, which only goes when its two halves are in one stamp again. If each worker forks its successor and is then joined into a server, the stamps grow with every worker, though only two are left. Fork the successor from the server instead.
 - **Don't fork one stamp without end.** A fork that would make a stamp deeper than its `depth_limit` fails with `ForkLimit`, and `decode` refuses a deeper tree. That limit is 1,000 on every target, unless you pass another, up to `max_levels`, which is 10,000. So a hub's 1,001st `fork` needs a limit passed, and so does opening a save that's deeper than 1,000 levels, even one from an earlier release. Have every copy pass the same limit to `fork`, `fork_many` and both `decode`s, or one may write bytes that another refuses.
@@ -54,10 +56,13 @@ Calls take time in proportion to the trees' sizes, at most. A seed is 1 byte, an
 
 ## What's proved
 - Start from one seed, and make any sequence of forks (one or many at a time), events, joins, observations and merges. Along the way, copies may be lost, versions sent as bytes, and stamps replaced by what their bytes decode to. Then two stamps, or two versions, compare exactly as the sets of events that they've seen do (proved.stet).
-- No two of those stamps overlap, so joining them never fails. Only a lost copy loses ownership, so a stamp that all the others were joined into owns everything.
+- No two of those stamps overlap, and none is ever refused a `join` or an `observe`, however late or often a version arrives. Only a lost copy loses ownership, so a stamp that all the others were joined into owns everything.
 - `fork` and `fork_many` divide a stamp's ownership without losing or sharing any, and if it owned something, all the stamps do. A join hands all of it over.
 - `fork` fails exactly when the stamp owns a single piece that's already as deep as the limit. `fork_many(n)` returns n stamps with the same history, and makes the ownership at most log2(n + 1) levels deeper, rounded up. It succeeds whenever there's room for that many levels.
-- A join fails exactly when the stamps overlap. A refused `fork`, `fork_many`, `join` or `event` changes nothing.
+- `observe` fails exactly when the version has a higher count than the stamp's somewhere in the part that the stamp owns. So a stamp that owns nothing may observe anything, and a new seed only the empty version.
+- A join fails with `Overlap` exactly when the stamps overlap, and with `ImpossibleHistory` exactly when they don't and either would refuse the other's version.
+- Observing or joining never changes a count in the part that a stamp already owned, whatever it's given.
+- A refused `fork`, `fork_many`, `observe`, `join` or `event` changes nothing.
 - An event raises a count that its stamp owns, lowers none, and changes no others. No other such change leaves a tree with fewer nodes. It fails only if the stamp owns nothing, or all its counts are at 2^63 - 1.
 - Every stamp and version is in its simplest form and within `max_levels`, even a decoded one. Two versions compare as equal exactly when they're `==`.
 - With a `depth_limit` of `max_levels`, the bytes of every stamp and version are accepted, and decode to the same value.
@@ -66,7 +71,7 @@ Calls take time in proportion to the trees' sizes, at most. A seed is 1 byte, an
 
 ### Where the proofs stop
 - They don't cover running out of stack or memory, and they assume the claims of Stet's own libraries.
-- The proof about the true history assumes one seed, and that a stamp's bytes are used once, in place of a stamp that hasn't changed since. Nothing checks that for you, except that `join` tests for an overlap on every call.
+- The proof about the true history assumes one seed, and that a stamp's bytes are used once, in place of a stamp that hasn't changed since. Nothing checks that for you, except for the mistakes that `Overlap` and `ImpossibleHistory` catch.
 - The round trip is about the bytes that `encode` wrote. There's no checksum, so damaged bytes may decode as another value.
 
 ## What's only tested

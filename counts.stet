@@ -1,6 +1,7 @@
 // How many events have been counted at each point of the interval.
 
 import ./points { Point }
+import ./shares { Share }
 
 pub type Count = Int where it >= 0
 
@@ -108,6 +109,27 @@ pub fn Counts.is_at_most(self, other: Counts) -> Bool {
   }
 }
 
+// The same, for just the points that the share owns.
+pub fn Counts.is_at_most_in(self, other: Counts, share: Share) -> Bool {
+  proved require @is_simplest() and other.is_simplest()
+
+  spec higher = higher_point_in(self, other, share)
+
+  claim if not result { share.owns(higher) and @at(higher) > other.at(higher) }
+  claim result == every point: Point {
+    if share.owns(point) { @at(point) <= other.at(point) }
+  }
+
+  // This keeps a small tree from costing a walk of a large share.
+  if self is :flat(count) and count <= other.lowest() { return true }
+  match share {
+    :nothing => true
+    :whole => @is_at_most(other)
+    :split(left, right) =>
+      @left().is_at_most_in(other.left(), left) and @right().is_at_most_in(other.right(), right)
+  }
+}
+
 // Writes the paper's notation, such as "(2, 1, 0)" for a 3 beside a 2. `base` is the parent's
 // lowest.
 pub fn Counts.print_to(self, edit out: Text, base: Count = 0) {
@@ -131,6 +153,17 @@ spec fn higher_point(a: Counts, b: Counts) -> Point {
     :left(point)
   } else {
     :right(higher_point(right, b.right()))
+  }
+}
+
+// Such a point that the share owns, if there is one.
+spec fn higher_point_in(a: Counts, b: Counts, share: Share) -> Point {
+  :split(left, right) = share else return higher_point(a, b)
+  point = higher_point_in(a.left(), b.left(), left)
+  if left.owns(point) and a.left().at(point) > b.left().at(point) {
+    :left(point)
+  } else {
+    :right(higher_point_in(a.right(), b.right(), right))
   }
 }
 

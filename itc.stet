@@ -254,7 +254,8 @@ pub fn Stamp.event(edit self) fails EventError {
 }
 
 // Takes in the other stamp's history and all of its ownership. The other keeps its history, but
-// can record no more events.
+// can record no more events. It fails if they overlap, or else if either would refuse to observe
+// the other's version.
 pub fn Stamp.join(edit self, edit other: Stamp) fails Overlap | ImpossibleHistory {
   spec is_overlap = (old self).overlaps(old other)
   spec is_impossible =
@@ -277,12 +278,15 @@ pub fn Stamp.join(edit self, edit other: Stamp) fails Overlap | ImpossibleHistor
     if succeeds and (old other).owns(point) { @version.at(point) == other.version.at(point) }
   }
 
-  @share = @share.united(other.share) else fail Overlap {}
+  both = @share.united(other.share) else fail Overlap {}
+  if @refuses(other.version) or other.refuses(@version) { fail ImpossibleHistory {} }
+  @share = both
   other.share = :nothing
-  @observe(other.version)
+  @version = @version.merged(other.version)
 }
 
-// Takes in the history of a copy that carries on, as when a message arrives from it.
+// Takes in the history of a copy that carries on, as when a message arrives from it. It fails if
+// the version is ahead of the stamp anywhere in the part that the stamp owns.
 pub fn Stamp.observe(edit self, version: Version) fails ImpossibleHistory {
   claim fails == (old self).rules_out(version)
   claim if fails { identical(self, old self) }
@@ -290,7 +294,14 @@ pub fn Stamp.observe(edit self, version: Version) fails ImpossibleHistory {
   claim if succeeds { @version == (old @version).merged(version) }
   claim @depth() <= max((old self).depth(), version.depth())
 
+  if @refuses(version) { fail ImpossibleHistory {} }
   @version = @version.merged(version)
+}
+
+fn Stamp.refuses(self, version: Version) -> Bool {
+  claim result == @rules_out(version)
+
+  not version.counts.is_at_most_in(@version.counts, @share)
 }
 
 pub fn Stamp.compare(self, other: Stamp) -> Order { @version.compare(other.version) }

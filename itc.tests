@@ -55,9 +55,8 @@ test "stamps that overlap aren't joined, and both carry on as they were" {
 }
 
 test "an event is refused at the largest count" {
-  var stamp = Stamp.seed()
   last = Version { counts: :flat(Int.max_value()) }
-  stamp.observe(last)
+  var stamp = Stamp { share: :whole, version: last }
   expect stamp.event() fails :count_limit
   expect stamp.version == last
 }

@@ -54,7 +54,8 @@ test "every call works on the deepest stamps that the limit allows" {
   expect restored.compare(stamp) == :after
 
   // The owner of everything levels the whole tree.
-  var owner = Stamp.seed()
+  var owner = Stamp.decode(packed("001 {"0 01".repeat(depth_limit - 1)} 0 00 1001"), depth_limit)
+  expect owner.owns_all() and owner.version == sent
   owner.observe(sent)
   owner.event()
   expect "{owner}" == "(1, 1)"
