@@ -1,6 +1,9 @@
 # Notes
 
 ## Open questions
+- **Should `fork_many` pass over a stamp that's too small to fork?** "The forks that it has to make"
+  are taken to be those of its rounds, in which every stamp forks in turn. So with a limit of 3,
+  `((1, ((1, 0), 0)), 0)` is refused `fork_many(3)`, though three calls of `fork` would succeed.
 - **Which bytes?** SPEC.md asks for a compact encoding and names none. The package uses the bit
   layout of the paper that introduced these clocks (Almeida, Baquero and Fonte, 2008), written from
   memory. encoding.stet sets it out. Check it before exchanging bytes with another implementation.

@@ -58,7 +58,7 @@ Calls take time in proportion to the trees' sizes, at most. A seed is 1 byte, an
 - Start from one seed, and make any sequence of forks (one or many at a time), events, joins, observations and merges. Along the way, copies may be lost, versions sent as bytes, and stamps replaced by what their bytes decode to. Then two stamps, or two versions, compare exactly as the sets of events that they've seen do (proved.stet).
 - No two of those stamps overlap, and none is ever refused a `join` or an `observe`, however late or often a version arrives. Only a lost copy loses ownership, so a stamp that all the others were joined into owns everything.
 - `fork` and `fork_many` divide a stamp's ownership without losing or sharing any, and if it owned something, all the stamps do. A join hands all of it over.
-- `fork` fails exactly when the stamp owns a single piece that's already as deep as the limit. `fork_many(n)` returns n stamps with the same history, and makes the ownership at most log2(n + 1) levels deeper, rounded up. It succeeds whenever there's room for that many levels.
+- `fork` fails exactly when the stamp owns a single piece that's already as deep as the limit. `fork_many(n)` returns n stamps with the same history, and makes the ownership at most log2(n + 1) levels deeper, rounded up. It forks every stamp in turn, a round at a time, and fails exactly when one of those forks would. So it succeeds whenever there's room for that many levels.
 - `observe` fails exactly when the version has a higher count than the stamp's somewhere in the part that the stamp owns. So a stamp that owns nothing may observe anything, and a new seed only the empty version.
 - A join fails with `Overlap` exactly when the stamps overlap, and with `ImpossibleHistory` exactly when they don't and either would refuse the other's version.
 - Observing or joining never changes a count in the part that a stamp already owned, whatever it's given.

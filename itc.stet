@@ -7,6 +7,8 @@ pub module
 
 must only panic explicitly
 
+part proofs/itc
+
 import ./counts { Counts }
 import ./encoding
 import ./events
@@ -176,7 +178,7 @@ pub fn Stamp.fork(edit self, depth_limit: Size = default_depth_limit) -> Stamp f
 
 // Returns stamps for `count` new copies. Forking one stamp that many times would make the last of
 // them `count` levels deeper, so this forks every stamp in each round, for about log2(count)
-// levels.
+// levels. It fails only if one of those forks would, and then makes none.
 pub fn Stamp.fork_many(
   edit self,
   count: Size,
@@ -184,7 +186,9 @@ pub fn Stamp.fork_many(
 ) -> List<Stamp> fails ForkLimit {
   spec deepest = (old self).share_depth() + rounds_for(count)
   spec allowed = max((old self).depth(), depth_limit)
+  spec fits = (old self).has_room_for(count, depth_limit)
 
+  claim succeeds == fits
   claim if deepest <= min(depth_limit, max_levels) { succeeds }
   claim if fails { identical(self, old self) }
   claim @version == old @version and @owns_any() == (old self).owns_any()
@@ -213,8 +217,10 @@ pub fn Stamp.fork_many(
     invariant @is_divided_among(kept, forks)
     invariant 0 <= rounds <= rounds_for(count) and forks.size == min((1 << rounds) - 1, count)
     invariant kept.share_depth() <= @share_depth() + rounds
+    invariant fits == rest_fit(kept, forks, count, depth_limit, rounds, 0, 0)
 
     earlier = forks.size
+    proof a_round_halves_the_forks(count, rounds)
     forks.push(kept.fork(depth_limit))
     for i in 0..min(earlier, count - forks.size) {
       invariant @is_divided_among(kept, forks)
@@ -222,6 +228,9 @@ pub fn Stamp.fork_many(
         stamp.share_depth() <= @share_depth() + rounds + if i <= j < earlier { 0 } else { 1 }
       }
 
+      invariant fits == rest_fit(kept, forks, count, depth_limit, rounds + 1, i, earlier)
+
+      proof a_round_halves_the_forks(count - 1 - i, rounds)
       stamp = forks[i].fork(depth_limit)
       forks.push(stamp)
     }
@@ -405,6 +414,11 @@ pub spec fn Stamp.depth(self) -> Int { max(@share_depth(), @version.depth()) }
 
 pub spec fn Stamp.is_too_small_to_fork(self, depth_limit: Int) -> Bool {
   @share.is_one_piece() and @share.depth() >= min(depth_limit, max_levels)
+}
+
+// Whether each of the forks that `fork_many` has to make would succeed.
+pub spec fn Stamp.has_room_for(self, count: Int, depth_limit: Size) -> Bool {
+  @share.can_divide(count, min(depth_limit, max_levels))
 }
 
 // How many times one stamp has to be doubled to make `count` more.

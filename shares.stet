@@ -97,6 +97,15 @@ pub fn Share.divided(self, room: Size) -> (Share, Share)? {
   }
 }
 
+// Whether the share can be divided that many times, if its two parts take turns at the rest.
+pub spec fn Share.can_divide(self, times: Int, room: Size) -> Bool {
+  decreases times
+
+  if times <= 0 { return true }
+  (first, second) = @divided(room) else return false
+  first.can_divide(times / 2, room) and second.can_divide((times - 1) / 2, room)
+}
+
 // Returns all that the two shares own, or none if they overlap.
 pub fn Share.united(self, other: Share) -> Share? {
   claim if result is some(both) {
