@@ -4,18 +4,6 @@
 - **Should `fork_many` pass over a stamp that's too small to fork?** "The forks that it has to make"
   are taken to be those of its rounds, in which every stamp forks in turn. So with a limit of 3,
   `((1, ((1, 0), 0)), 0)` is refused `fork_many(3)`, though three calls of `fork` would succeed.
-- **Which bytes?** SPEC.md asks for a compact encoding and names none. The package uses the bit
-  layout of the paper that introduced these clocks (Almeida, Baquero and Fonte, 2008), written from
-  memory. encoding.stet sets it out. Check it before exchanging bytes with another implementation.
-- **Should wrong bytes be caught?** They have no checksum, and don't say whether they're a stamp or
-  a version. So the version `(0, 1, 0)` decodes as the stamp `(1, 1)`, a second owner of everything,
-  and about 4 in 10 flipped bits give another version. A tag and a checksum would catch those, at
-  the cost of a few bytes and the paper's layout.
-- **What is "the cheapest place"?** It's taken to be the one that adds the fewest nodes to the tree,
-  then the one nearest the root, and then the one on the right.
-- **Must stamps stay small whenever few copies are left?** They don't, as in the paper. If each copy
-  forks its successor and is then joined into a third, the 10,000th fails with `ForkLimit`, though
-  only two copies exist. Avoiding that would take a new call, in which two stamps trade ownership.
 
 ## Rules that must always hold
 1. A comparison says before, after, equal or concurrent exactly as the true history does.
@@ -41,3 +29,8 @@
 - A stamp that was joined into another keeps its history and owns nothing. It can still observe, be
   compared and be encoded, and a fork of it owns nothing too.
 - Bytes that hold a tree that isn't in its simplest form are accepted, and simplified.
+- The bytes have the bit layout of the paper that introduced these clocks, with no tag or checksum.
+  encoding.stet sets it out.
+- "The cheapest place" is the one that adds the fewest nodes to the tree, then the one nearest the
+  root, and then the one on the right.
+- A `depth_limit` over `max_levels` counts as `max_levels`.
