@@ -49,6 +49,11 @@ fn deep() -> Text {
   sibling.event()
   check(stamp.compare(sibling) == :concurrent, "deep siblings are concurrent")
 
+  sibling.observe(stamp.version)
+  var outdated = Stamp.decode(saved, max_levels)
+  outdated.observe(sibling.version) catch itc.ImpossibleHistory(_) {}
+  check(outdated.encode() == saved, "an old deep save is refused the event that it forgot")
+
   bytes = stamp.encode()
   var restored = Stamp.decode(bytes, max_levels)
   check("{restored}" == "{stamp}", "a deep stamp reads back")
