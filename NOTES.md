@@ -1,6 +1,9 @@
 # Notes
 
 ## Open questions
+- **Should `decode` limit a tree's size as well as its depth?** Rule 6 holds only while the tree fits
+  in memory: a shallow version of 20 MB used up Node's heap in JavaScript, and one of 10 MB didn't.
+  No limit on size was given, and with one, not every version would read back. So there's none.
 - **Should `fork_many` pass over a stamp that's too small to fork?** "The forks that it has to make"
   are taken to be those of its rounds, in which every stamp forks in turn. So with a limit of 3,
   `((1, ((1, 0), 0)), 0)` is refused `fork_many(3)`, though three calls of `fork` would succeed.

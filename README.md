@@ -45,6 +45,7 @@ A `Stamp` belongs to one copy. It owns part of an interval, and has a `version`,
 - **Use one seed** for each thing that's copied. Comparing stamps from different seeds means nothing.
 - **Use a stamp's bytes once.** A decoded stamp replaces the one that was encoded. If you decode it twice, or restore a save from before a fork, a join or an event that others have heard of, two events can get the same version. So save a stamp before you send out its version or a fork of it.
 - **Only take in bytes that you trust, and keep track of which kind they are.** They have no checksum, and a version's bytes may decode as a stamp that owns everything, or a stamp's as a version. Observing a false version can't be undone.
+- **Limit the size of the bytes that you take in.** `decode` limits only their depth, and a tree takes far more memory than its bytes. In JavaScript, 20 MB can use up Node's heap.
 - **If a copy is restored from an old save, drop its stamp, and take a new fork from a healthy copy.** The fork has that copy's history, so take its data too, and record any edits that you keep as a new event.
 - **Don't count on `ImpossibleHistory` to find every mistake.** It points to an old save, another seed or damaged bytes, but a stamp can only check the part that it owns. It can miss an old save, such as one that has since recorded as many events as it forgot, and it accepts a version that's false only in other copies' parts. A copy that takes in such a version passes it on, and may then be refused by those parts' owners. So the stamp that refuses may be the healthy one. `compare` and `merged` take any versions.
 - **Join a copy's stamp back when you discard the copy.** Comparisons stay right if you don't, but its share is lost, and the other stamps can't simplify there.
