@@ -1,12 +1,7 @@
 # Notes
 
 ## Open questions
-- **Should `decode` limit a tree's size as well as its depth?** Rule 6 holds only while the tree fits
-  in memory: a shallow version of 20 MB used up Node's heap in JavaScript, and one of 10 MB didn't.
-  No limit on size was given, and with one, not every version would read back. So there's none.
-- **Should `fork_many` pass over a stamp that's too small to fork?** "The forks that it has to make"
-  are taken to be those of its rounds, in which every stamp forks in turn. So with a limit of 3,
-  `((1, ((1, 0), 0)), 0)` is refused `fork_many(3)`, though three calls of `fork` would succeed.
+None.
 
 ## Rules that must always hold
 1. A comparison says before, after, equal or concurrent exactly as the true history does.
@@ -15,25 +10,36 @@
 4. An event raises a count in the part that its stamp owns, and changes none outside it.
 5. A stamp is always in its simplest form, and an event leaves the smallest tree that it can.
 6. A stamp that's encoded and decoded is the same stamp. With no limit passed, no bytes crash the
-   reader, and whatever copies save they can restore, natively, in JavaScript and in Wasm. With a
-   limit of `max_levels`, every stamp and version reads back.
-7. No stamp or version is deeper than `max_levels`, or than a `depth_limit` that every copy passes.
-8. Observing or joining never raises a count in the part that a stamp already owned. A call that
-   would is refused with `ImpossibleHistory`, unless it's a join of stamps that overlap.
+   reader while their tree fits in memory, and whatever copies save they can restore, natively, in
+   JavaScript and in Wasm. With a limit of `max_levels`, every stamp, version and report reads back.
+7. No stamp, version or report is deeper than `max_levels`, or than a `depth_limit` that every copy
+   passes.
+8. Observing, joining or reclaiming never raises a count in the part that a stamp already owned. A
+   call that would is refused with `ImpossibleHistory`, unless it's refused with `Overlap`.
 9. Copies of one seed that use each save once, in place of an unchanged stamp, are never refused an
    `observe` or a `join`, however late or often a version arrives.
+10. A sound roll call, as README.md sets it out, is never refused, and afterward every part of the
+    interval has exactly one owner among the survivors.
+11. All of these rules hold with sound roll calls at any points in a history.
+12. A report reads back as itself. Its bytes are never accepted as a stamp or a version, nor theirs
+    as a report.
 
 ## Other rules
-- Forking, joining and observing aren't events, so a new fork compares as equal to its parent.
+- Forking, joining, observing and reclaiming aren't events, so a new fork compares as equal to its
+  parent.
 - A comparison looks only at history, and not at ownership.
 - A count isn't a number of events, since an event may raise one by more than 1.
 - The stamp that's forked keeps the left part of what's divided.
+- `fork_many` forks every stamp in turn, and tries no other order. So with a limit of 3,
+  `((1, ((1, 0), 0)), 0)` is refused `fork_many(3)`, though three calls of `fork` would succeed.
 - A fork that adds no level succeeds, even if the stamp is already deeper than its `depth_limit`.
-- A stamp that was joined into another keeps its history and owns nothing. It can still observe, be
-  compared and be encoded, and a fork of it owns nothing too.
+- A stamp that was joined into another keeps its history and owns nothing. It can still observe,
+  report, reclaim, be compared and be encoded, and a fork of it owns nothing too.
 - Bytes that hold a tree that isn't in its simplest form are accepted, and simplified.
-- The bytes have the bit layout of the paper that introduced these clocks, with no tag or checksum.
-  encoding.stet sets it out.
+- The bytes of stamps and versions have the bit layout of the paper that introduced these clocks,
+  with no tag or checksum. encoding.stet sets it out.
+- A report's bytes are one tag byte, and then its stamp's. A report that's given to another reader
+  is `malformed`, and so is a stamp or a version that's given to the reader of reports.
 - "The cheapest place" is the one that adds the fewest nodes to the tree, then the one nearest the
   root, and then the one on the right.
 - A `depth_limit` over `max_levels` counts as `max_levels`.
