@@ -93,11 +93,13 @@ pub unique type Stamp { share: Share, pub readonly version: Version }
   }
 
 pub Stamp is Shown {
-  fn text(self) -> Text {
-    var share = ""
-    @share.print_to(edit share)
-    "({share}, {@version})"
-  }
+  fn text(self) -> Text { stamp_text(@share, @version) }
+}
+
+fn stamp_text(share: Share, version: Version) -> Text {
+  var owned = ""
+  share.print_to(edit owned)
+  "({owned}, {version})"
 }
 
 // Both stamps own some point. They came from different seeds, or one stamp was decoded twice.
@@ -333,6 +335,27 @@ pub fn Stamp.owns_all(self) -> Bool {
   @share is :whole
 }
 
+// ## Roll calls
+
+// What a stamp owned and had seen at some moment. It only describes that ownership, so it's safe to
+// copy and to send.
+pub type Report { share: Share, pub readonly version: Version }
+  claim @share.is_simplest()
+  claim @share.depth() <= max_levels
+
+pub Report is Equal
+
+pub Report is Shown {
+  fn text(self) -> Text { "report {stamp_text(@share, @version)}" }
+}
+
+pub fn Stamp.report(self) -> Report {
+  claim every point: Point { result.owns(point) == @owns(point) }
+  claim result.version == @version and result.depth() == @depth()
+
+  Report { share: @share, version: @version }
+}
+
 // ## Encoding
 
 pub type DecodeError = encoding.DecodeError
@@ -443,3 +466,8 @@ pub spec fn Stamp.is_divided_among(self, kept: Stamp, forks: [Stamp]) -> Bool {
 pub spec fn Stamp.could_record(self, next: Version) -> Bool {
   events.is_event(@share, @version.counts, next.counts)
 }
+
+// Whether the stamp owned the point when it gave the report.
+pub spec fn Report.owns(self, point: Point) -> Bool { @share.owns(point) }
+
+pub spec fn Report.depth(self) -> Int { max(@share.depth(), @version.depth()) }
