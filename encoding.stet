@@ -9,6 +9,9 @@
 //
 // A number is k ones, a zero and k + 2 bits. The first 4 numbers have k = 0, the next 8 have k = 1,
 // and so on.
+//
+// A version is its counts, a stamp is its share and its counts, and a report is `report_tag` and a
+// stamp.
 
 import ./counts { Count, Counts }
 import ./shares { Share }
@@ -23,6 +26,10 @@ const widest = 63
 pub const max_levels = 10_000
 
 type Levels = Int where 0 <= it <= max_levels
+
+// No stamp or version starts with this byte. Whether 001 is read as a share or as a split, counts
+// come next, and 0 11 1 0 has a tree where its number should be.
+const report_tag = 0b001_0_11_1_0
 
 // ## The layout
 
@@ -87,6 +94,8 @@ spec fn number_bits(number: Int, width: Int) -> [Int] {
 }
 
 // ## Writing
+
+pub fn write_report_tag(edit out: streams.Writer) { out.put(report_tag, 8) }
 
 pub fn write_share(edit out: streams.Writer, share: Share) {
   proved require share.is_simplest()
@@ -173,7 +182,7 @@ pub DecodeError is Shown {
     match self {
       :truncated => "the bytes end in the middle of a tree"
       :trailing_data => "there's more data after the last tree"
-      :malformed => "there's a tree where a count should be"
+      :malformed => "the bytes hold another kind of value, or a tree where a count should be"
       :count_too_large => "a count is over {Int.max_value()}"
       :too_deep(limit) => "a tree is deeper than the depth_limit of {limit}"
     }
@@ -190,6 +199,10 @@ pub fn Reader.new(bytes: [u8], depth_limit: Size) -> Reader {
   claim result.rest() == bits_of(bytes)
 
   Reader { input: streams.Reader.new(bytes), depth_limit: min(depth_limit, max_levels) }
+}
+
+pub fn Reader.report_tag(edit self) fails DecodeError {
+  if @field(8) != report_tag { fail :malformed }
 }
 
 // allow(deep-input): max_levels bounds it.

@@ -403,6 +403,29 @@ pub fn Stamp.decode(bytes: [u8], depth_limit: Size = default_depth_limit) -> Sta
   Stamp { share, version }
 }
 
+// `Stamp.decode` refuses these bytes, so sending them can't make a second owner.
+pub fn Report.encode(self) -> List<u8> {
+  var out = streams.Writer.new()
+  encoding.write_report_tag(edit out)
+  encoding.write_share(edit out, @share)
+  encoding.write_counts(edit out, @version.counts)
+  out.finish()
+}
+
+pub fn Report.decode(bytes: [u8], depth_limit: Size = default_depth_limit) -> Report
+    fails DecodeError {
+  claim if succeeds { result.depth() <= depth_limit }
+  claim never panics except ["deep recursion"]
+  claim terminates
+
+  var input = encoding.Reader.new(bytes, depth_limit)
+  input.report_tag()
+  share = input.share()
+  version = Version { counts: input.counts() }
+  input.finish()
+  Report { share, version }
+}
+
 // ## The terms that the claims use
 
 pub spec fn Version.at(self, point: Point) -> Int { @counts.at(point) }

@@ -1,4 +1,4 @@
-import itc { Stamp, Version, max_levels }
+import itc { Report, Stamp, Version, max_levels }
 import ./bits { packed }
 
 // 2^63 - 1 is the fourth of the numbers that have 63 bits.
@@ -15,6 +15,7 @@ test "the format, worked by hand" {
   stamp.event()
   expect "{stamp}" == "((1, 0), (4, 1, 0))"
   expect stamp.encode() == packed("10 001  0 11 01  1 10 000  1 0 01")
+  expect stamp.report().encode() == packed("00101110  10 001  0 11 01  1 10 000  1 0 01")
 }
 
 test "the first and last numbers of each width are read and written" {
@@ -90,6 +91,19 @@ test "any bytes are refused, or give a stamp that reads back the same" (bytes: L
   }
 }
 
+test "after its tag, a report is read or refused just as a stamp is" (bytes: List<u8>) {
+  limit = each(2, max_levels)
+  expect Report.decode([], limit) fails :truncated
+  for size in 0..=bytes.size {
+    tagged = packed("00101110") + bytes[..size]
+    as_stamp = "report {Stamp.decode(bytes[..size], limit)}" catch error { "{error}" }
+    as_report = "{Report.decode(tagged, limit)}" catch error { "{error}" }
+    expect as_report == as_stamp
+    expect Stamp.decode(tagged, limit) fails :malformed
+    expect Version.decode(tagged, limit) fails :malformed
+  }
+}
+
 test "a stamp that's decoded twice can't be joined to itself" {
   var stamp = Stamp.seed()
   bytes = stamp.fork().encode()
@@ -118,6 +132,14 @@ test "the deepest stamp that forks can make reads back, and one more fork is ref
 
   stamp.join(edit sibling)
   expect stamp.fork(max_levels).owns_any()
+}
+
+test "the report of a seed that forked 1,001 times needs a limit passed" {
+  var stamp = Stamp.seed()
+  for _ in 0..1_001 { _ = stamp.fork(1_001) }
+  bytes = stamp.report().encode()
+  expect Report.decode(bytes) fails :too_deep(1_000)
+  expect Report.decode(bytes, 1_001) == stamp.report()
 }
 
 test "forks that are refused in a later round take nothing from the stamp" {
