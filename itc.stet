@@ -102,11 +102,14 @@ fn stamp_text(share: Share, version: Version) -> Text {
   "({owned}, {version})"
 }
 
-// Both stamps own some point. They came from different seeds, or one stamp was decoded twice.
+// Two stamps own some point, or reports say so. They came from different seeds, a stamp was decoded
+// twice or used after it was written off, or ownership moved during a roll call.
 pub data Overlap {}
 
 pub Overlap is Shown {
-  fn text(self) -> Text { "the stamps own overlapping parts of the interval" }
+  fn text(self) -> Text {
+    "the stamps own overlapping parts of the interval, or ownership moved during a roll call"
+  }
 }
 
 // A version has a higher count than a stamp's, in the part that the stamp owns. Only the owner can
@@ -356,6 +359,53 @@ pub fn Stamp.report(self) -> Report {
   Report { share: @share, version: @version }
 }
 
+// Takes in the reports' histories, and all that neither this stamp nor any report owns. Returns
+// whether it gained any ownership. It fails if two reports, or a report and this stamp, overlap
+// without owning the same part, or else if this stamp would refuse to observe a report's version.
+//
+// A copy that's only silent is written off too, so README.md's conditions for a sound roll call are
+// up to the caller.
+pub fn Stamp.reclaim(edit self, reports: [Report]) -> Bool fails Overlap | ImpossibleHistory {
+  spec is_overlap = any a in reports {
+    a.clashes_with((old self).report()) or any b in reports { a.clashes_with(b) }
+  }
+
+  spec is_impossible = any report in reports { (old self).rules_out(report.version) }
+
+  claim (fails Overlap) == is_overlap
+  claim (fails ImpossibleHistory) == (is_impossible and not is_overlap)
+  claim if fails { identical(self, old self) }
+  claim if succeeds { @version.is_merge_of(old @version, reports) }
+  claim if succeeds {
+    every point: Point {
+      @owns(point) == ((old self).owns(point) or not is_reported(point, reports))
+    }
+  }
+
+  claim if succeeds {
+    result == any point: Point { @owns(point) and not (old self).owns(point) }
+  }
+
+  claim @depth() <= (old self).depth() or any report in reports { @depth() <= report.depth() }
+
+  others = reported_besides(@share, reports) else fail Overlap {}
+  accounted_for = @share.united(others) else fail Overlap {}
+  if reports.any(report => @refuses(report.version)) { fail ImpossibleHistory {} }
+  @share = others.complement()
+  for report in reports { @version = @version.merged(report.version) }
+  accounted_for is not :whole
+}
+
+// Unites the different shares that were reported, apart from `own`. It's none if they overlap.
+fn reported_besides(own: Share, reports: [Report]) -> Share? {
+  var counted = Set.of([own]), others = Share.nothing
+  for report in reports {
+    if counted.add(report.share) { others = try others.united(report.share) }
+  }
+
+  others
+}
+
 // ## Encoding
 
 pub type DecodeError = encoding.DecodeError
@@ -494,3 +544,23 @@ pub spec fn Stamp.could_record(self, next: Version) -> Bool {
 pub spec fn Report.owns(self, point: Point) -> Bool { @share.owns(point) }
 
 pub spec fn Report.depth(self) -> Int { max(@share.depth(), @version.depth()) }
+
+// Whether they overlap without owning exactly the same part.
+pub spec fn Report.clashes_with(self, other: Report) -> Bool {
+  (any point: Point { @owns(point) and other.owns(point) })
+    and any point: Point { @owns(point) != other.owns(point) }
+}
+
+pub spec fn is_reported(point: Point, reports: [Report]) -> Bool {
+  any report in reports { report.owns(point) }
+}
+
+// Whether each count is the highest of those that `first` and the reports have at that point.
+pub spec fn Version.is_merge_of(self, first: Version, reports: [Report]) -> Bool {
+  first.is_within(self)
+    and (every report in reports { report.version.is_within(self) })
+    and every point: Point {
+      @at(point) == first.at(point)
+        or any report in reports { @at(point) == report.version.at(point) }
+    }
+}

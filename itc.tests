@@ -177,7 +177,8 @@ test "a copy that's replaced by its fork gets no deeper, if it's joined into tha
 }
 
 test "a refusal says why, and names its limit" {
-  expect "{Overlap {}}" == "the stamps own overlapping parts of the interval"
+  expect "{Overlap {}}"
+    == "the stamps own overlapping parts of the interval, or ownership moved during a roll call"
   expect "{ImpossibleHistory {}}".ends_with("an old save, another seed or damaged bytes")
   expect "{ForkLimit {}}"
     == "the fork would make a stamp deeper than the depth_limit, which is 10000 at most"

@@ -132,6 +132,18 @@ pub fn Share.united(self, other: Share) -> Share? {
   }
 }
 
+// Returns the rest of the interval.
+pub fn Share.complement(self) -> Share {
+  claim every point: Point { result.owns(point) == not @owns(point) }
+  claim result.is_simplest() and result.depth() <= @depth()
+
+  match self {
+    :nothing => :whole
+    :whole => :nothing
+    :split(left, right) => of_halves(left.complement(), right.complement())
+  }
+}
+
 // Writes the paper's notation, such as "(1, (0, 1))".
 pub fn Share.print_to(self, edit out: Text) {
   match self {

@@ -1,6 +1,7 @@
 // Writing off lost copies: reports, and reclaiming what nobody reported.
 
-import itc { Report, Stamp, Version }
+import itc { ImpossibleHistory, Overlap, Report, Stamp, Version }
+import ./bits { packed }
 
 // The phone has seen the tablet's two events, and the laptop only its own.
 fn laptop_phone_and_tablet() -> (Stamp, Stamp, Stamp) {
@@ -44,4 +45,84 @@ test "a report reads back, and no reader takes it for another kind, or another k
     expect Report.decode(stamp.encode()) fails :malformed
     expect Report.decode(stamp.version.encode()) fails :malformed
   }
+}
+
+test "a stamp reclaims what nobody reported, and can then simplify" {
+  var (laptop, phone, _) = laptop_phone_and_tablet()
+  reports = [phone.report()]
+  for gains in [true, false] {
+    expect laptop.reclaim(reports) == gains
+    expect "{laptop}" == "((1, (0, 1)), (0, 1, (0, 0, 2)))"
+    expect laptop.compare(phone) == :after
+  }
+
+  laptop.join(edit phone)
+  laptop.event()
+  expect "{laptop}" == "(1, 2)"
+}
+
+test "a copy may report twice, and the reclaimer may report too, in any order" {
+  var (laptop, phone, _) = laptop_phone_and_tablet()
+  first = phone.report()
+  phone.event()
+  reports = [first, phone.report(), laptop.report()]
+  expect "{reports[1]}" == "report ((0, (1, 0)), (0, 0, 2))"
+
+  order = each([0, 1, 2], [0, 2, 1], [1, 0, 2], [1, 2, 0], [2, 0, 1], [2, 1, 0])
+  expect laptop.reclaim(order.map(i => reports[i]))
+  expect "{laptop}" == "((1, (0, 1)), (1, 0, 1))"
+}
+
+test "a report from before a fork, or from another seed, is refused" {
+  var (laptop, phone, _) = laptop_phone_and_tablet()
+  var seed = Stamp.seed()
+  outdated = seed.fork().report()
+  expect "{outdated}" == "report ((0, 1), 0)"
+
+  expect laptop.reclaim([phone.report(), outdated]) fails Overlap {}
+  expect laptop.reclaim([Stamp.seed().report()]) fails Overlap {}
+  expect "{laptop}" == "((1, 0), (0, 1, 0))"
+}
+
+test "a copy that was only silent can't come back, but what was heard of it is still true" {
+  var (laptop, phone, tablet) = laptop_phone_and_tablet()
+  heard = tablet.version
+  tablet.event()
+  expect "{heard} {tablet.version}" == "(0, 0, (0, 0, 2)) (0, 0, (0, 0, 3))"
+
+  expect laptop.reclaim([phone.report()])
+  expect laptop.observe(tablet.version) fails ImpossibleHistory {}
+  expect laptop.join(edit tablet) fails Overlap {}
+  laptop.observe(heard)
+  expect "{laptop}" == "((1, (0, 1)), (0, 1, (0, 0, 2)))"
+}
+
+test "a report may be ahead in another report's part, but not in the reclaimer's" {
+  var stamp = Stamp.decode(packed("10 001  1000"))
+  ahead = Stamp.decode(packed("01 001  0 01 1010")).report()
+  third = Stamp.decode(packed("01 10 001  1000")).report()
+  fourth = Stamp.decode(packed("01 01 001  0 00 0 01 1001")).report()
+  expect "{ahead} {third}" == "report ((0, 1), (0, 2, 0)) report ((0, (1, 0)), 0)"
+  expect "{fourth}" == "report ((0, (0, 1)), (0, 0, (0, 1, 0)))"
+
+  expect stamp.reclaim([ahead]) fails ImpossibleHistory {}
+  expect "{stamp}" == "((1, 0), 0)"
+  for reports in [[ahead, third], [third, ahead]] {
+    expect stamp.reclaim(reports) fails Overlap {}
+    expect "{stamp}" == "((1, 0), 0)"
+  }
+
+  expect not stamp.reclaim(each([third, fourth], [fourth, third]))
+  expect "{stamp}" == "((1, 0), (0, 0, (0, 1, 0)))"
+}
+
+test "when every stamp is lost, one that owns nothing carries on from a stored version" {
+  stored = Version.decode(packed("0 10 1001 0 00 1 10 000"))
+  var stamp = owner_of_nothing()
+  stamp.observe(stored)
+  expect stamp.reclaim([])
+  expect "{stamp}" == "(1, (0, 1, (0, 0, 4)))"
+
+  stamp.event()
+  expect "{stamp}" == "(1, 4)"
 }

@@ -1,7 +1,7 @@
 // A caller whose stack is small, and who passes no `depth_limit`, or one of at most 1,000.
 // test/small_stack.sh runs these as JavaScript and as Wasm too.
 
-import itc { Stamp, Version }
+import itc { Report, Stamp, Version }
 import random
 import ./bits { packed }
 
@@ -115,6 +115,8 @@ test "with no limit passed, a tree of any shape is refused if it's over 1,000 le
   expect Version.decode(packed(counts)) fails :too_deep(1_000)
   expect Stamp.decode(packed("001 {counts}")) fails :too_deep(1_000)
   expect Stamp.decode(packed("{share} 1000")) fails :too_deep(1_000)
+  expect Report.decode(packed("00101110 001 {counts}")) fails :too_deep(1_000)
+  expect Report.decode(packed("00101110 {share} 1000")) fails :too_deep(1_000)
 }
 
 test "with no limit passed, a stamp of any shape works at 1,000 levels" (seed: u64) {
@@ -129,4 +131,18 @@ test "with no limit passed, a stamp of any shape works at 1,000 levels" (seed: u
   sibling.observe(Version.decode(stamp.version.encode()))
   stamp.join(edit sibling)
   expect "{Stamp.decode(stamp.encode())}" == "{stamp}"
+}
+
+test "with no limit passed, a roll call works at 1,000 levels" (seed: u64) {
+  var rng = random.new(seed)
+  share = deep_share(edit rng, 1_000)
+  var survivor = Stamp.decode(packed(share + deep_counts(edit rng, 1_000)))
+  sent = Report.decode(survivor.report().encode())
+  expect sent == survivor.report() and "{sent}" == "report {survivor}"
+
+  var reclaimer = Stamp.decode(packed("000 1000"))
+  expect reclaimer.reclaim([sent, survivor.report()])
+  expect "{Stamp.decode(reclaimer.encode())}" == "{reclaimer}"
+  reclaimer.join(edit survivor)
+  expect reclaimer.owns_all()
 }
