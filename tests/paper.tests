@@ -291,6 +291,52 @@ test "any stamps are joined, unless they overlap or either refuses the other" (s
   }
 }
 
+// Most of these own a whole group of cells, so that reports often fit together, or repeat.
+fn random_roll_call(edit rng: random.Rng) -> List<Twin> {
+  groups = List.filled_by(cells, _ => rng.below(3))
+  List.filled_by(1 + rng.below(5), _ => {
+    stranger = random_twin(edit rng)
+    group = rng.below(5)
+    if group == 4 { return stranger }
+    id = id_of_cells(groups.map(owner => owner == group))
+    tree = stranger.tree
+    Twin { stamp: Stamp.decode(bytes_of(id_bits(id) + tree_bits(tree))), id, tree }
+  })
+}
+
+fn id_of_cells(owned: [Bool]) -> Id {
+  if owned is [is_owned] {
+    return if is_owned { :one } else { :zero }
+  }
+
+  half = owned.size / 2
+  simplest_id(:pair(id_of_cells(owned[..half]), id_of_cells(owned[half..])))
+}
+
+test "any stamp gains the cells that no report owns, unless it refuses the reports" (seed: u64) {
+  var rng = random.new(seed)
+  for _ in 0..20 {
+    var twins = random_roll_call(edit rng)
+    is_overlap = twins.any(a => twins.any(b => a.overlaps(b) and a.id != b.id))
+    var twin = twins.remove(0)
+    reports = twins.map(other => other.stamp.report())
+    if is_overlap {
+      expect twin.stamp.reclaim(reports) fails itc.Overlap {}
+    } else if twins.any(other => twin.refuses(other)) {
+      expect twin.stamp.reclaim(reports) fails itc.ImpossibleHistory {}
+    } else {
+      before = owned_cells(twin.id, cells)
+      reported = twins.map(other => owned_cells(other.id, cells))
+      after = List.filled_by(cells, i => before[i] or not reported.any(owned => owned[i]))
+      expect twin.stamp.reclaim(reports) == (after != before)
+      twin.id = id_of_cells(after)
+      for other in twins { twin.tree = join(twin.tree, other.tree) }
+    }
+
+    expect twin.is_in_step()
+  }
+}
+
 // Forks each stamp in turn, a round at a time. The first of the result is the one that was given.
 fn forked_in_rounds(take first: Stamp, count: Size, depth_limit: Size) -> List<Stamp>? {
   var stamps: List<Stamp> = [first]
