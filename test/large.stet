@@ -1,6 +1,6 @@
 // Runs every call on the widest and deepest stamps, and through a long life of forks and joins.
 
-import itc { Stamp, Version, max_levels }
+import itc { Report, Stamp, Version, max_levels }
 import random
 
 data Wrong { what: Text }
@@ -60,6 +60,11 @@ fn deep() -> Text {
   restored.join(edit sibling)
   restored.event()
   check(restored.compare(stamp) == :after, "a deep join comes after its parts")
+
+  report = Report.decode(restored.report().encode(), max_levels)
+  check(sibling.reclaim([report, restored.report()]), "the lost forks are written off")
+  sibling.join(edit restored)
+  check(sibling.owns_all(), "the deep survivors own everything")
   "{max_levels} levels deep, in a stamp of {bytes.size} bytes"
 }
 
@@ -79,10 +84,71 @@ fn churn(rounds: Size) -> Text {
 
   // Among 16 copies, the largest stamp levels off at 100 to 170 bytes within 1,000 rounds. Version
   // counters would by now have a name and a count for each copy that there has ever been.
-  largest = stamps.map(stamp => stamp.encode().size).max() else 0
+  largest = most_bytes(stamps)
   check(largest <= 200, "stamps stay small however many copies have come and gone")
   "{rounds} copies come and go among {copies}, and the largest stamp has {largest} bytes"
 }
+
+// Every fork records an event, and every second one is lost. The rest each report that many times.
+fn wide_roll_call(copies: Size, times: Size) -> Text {
+  var first = Stamp.seed(), survivors = List<Stamp>(), reports = List<Report>()
+  var forks = first.fork_many(copies)
+  for edit stamp in forks { stamp.event() }
+  for i, stamp in take forks {
+    if i % 2 == 0 { survivors.push(stamp) }
+  }
+
+  for _ in 0..times {
+    for stamp in survivors { reports.push(Report.decode(stamp.report().encode())) }
+  }
+
+  start = Clock.monotonic()
+  check(first.reclaim(reports), "the lost forks are written off")
+  elapsed = Clock.monotonic() - start
+  check(elapsed <= 10s, "a wide roll call takes at most 10 seconds")
+
+  for edit stamp in survivors {
+    check(first.compare(stamp) == :after, "the reclaimer has seen every report")
+    first.join(edit stamp)
+  }
+
+  check(first.owns_all(), "the survivors own everything")
+  "{survivors.size} survivors give {reports.size} reports, and reclaiming takes {elapsed}"
+}
+
+// In each round one copy forks, one changes, one observes another, and one leaves. A tenth of those
+// are lost, and a roll call writes them off after every 100th round.
+fn churn_with_losses(rounds: Size, seed: u64) -> Text {
+  var rng = random.new(seed), first = Stamp.seed(), largest = 0
+  var stamps = first.fork_many(3)
+  stamps.push(first)
+  for round in 1..=rounds {
+    arriving = stamps[rng.below(stamps.size)].fork()
+    stamps.push(arriving)
+    stamps[rng.below(stamps.size)].event()
+    rng.shuffle(edit stamps)
+    stamps[0].observe(stamps[1].version)
+    largest = max(largest, most_bytes(stamps))
+
+    var leaving = stamps.swap_remove(rng.below(stamps.size))
+    if rng.below(10) > 0 { stamps[rng.below(stamps.size)].join(edit leaving) }
+    largest = max(largest, most_bytes(stamps))
+
+    if round % 100 == 0 {
+      reports = stamps.map(stamp => stamp.report())
+      _ = stamps[rng.below(stamps.size)].reclaim(reports)
+      largest = max(largest, most_bytes(stamps))
+    }
+  }
+
+  check(largest <= 300, "roll calls keep stamps small, but one had {largest} bytes")
+  var last = stamps.swap_remove(0)
+  for edit stamp in stamps { last.join(edit stamp) }
+  check(last.owns_all(), "the survivors own everything")
+  "{rounds} copies come and go among 4, a tenth are lost, and no stamp passes {largest} bytes"
+}
+
+fn most_bytes(stamps: [Stamp]) -> Int { stamps.map(stamp => stamp.encode().size).max() else 0 }
 
 fn timed<E>(run: fn() -> Text fails E) {
   start = Clock.monotonic()
@@ -94,4 +160,6 @@ fn main() {
   timed(() => wide(100_000))
   timed(() => deep())
   timed(() => churn(100_000))
+  for times in [1, 3] { timed(() => wide_roll_call(99_999, times)) }
+  for seed in 1..=5 { timed(() => churn_with_losses(10_000, u64(seed))) }
 }
