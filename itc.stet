@@ -390,9 +390,10 @@ pub fn Stamp.reclaim(edit self, reports: [Report]) -> Bool fails Overlap | Impos
 
   others = reported_besides(@share, reports) else fail Overlap {}
   accounted_for = @share.united(others) else fail Overlap {}
-  if reports.any(report => @refuses(report.version)) { fail ImpossibleHistory {} }
+  heard = @version.merged_with_all(reports)
+  if @refuses(heard) { fail ImpossibleHistory {} }
   @share = others.complement()
-  for report in reports { @version = @version.merged(report.version) }
+  @version = heard
   accounted_for is not :whole
 }
 
@@ -404,6 +405,15 @@ fn reported_besides(own: Share, reports: [Report]) -> Share? {
   }
 
   others
+}
+
+fn Version.merged_with_all(self, reports: [Report]) -> Version {
+  claim result.is_merge_of(self, reports)
+  claim result.depth() <= @depth() or any report in reports { result.depth() <= report.depth() }
+
+  var heard = self
+  for report in reports { heard = heard.merged(report.version) }
+  heard
 }
 
 // ## Encoding
