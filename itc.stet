@@ -394,13 +394,48 @@ pub fn Stamp.reclaim(edit self, reports: [Report]) -> Bool fails Overlap | Impos
   if @refuses(heard) { fail ImpossibleHistory {} }
   @share = others.complement()
   @version = heard
+  prove accounted_for is :whole or not accounted_for.owns(accounted_for.unowned_point())
   accounted_for is not :whole
 }
 
 // Unites the different shares that were reported, apart from `own`. It's none if they overlap.
 fn reported_besides(own: Share, reports: [Report]) -> Share? {
+  claim (result is none) == any a in reports {
+    any b in reports { a.share != own and b.share != own and a.clashes_with(b) }
+  }
+
+  claim if result is some(all) {
+    every point: Point {
+      all.owns(point) == any report in reports { report.share != own and report.owns(point) }
+    }
+  }
+
+  claim if result is some(all) {
+    all.is_simplest()
+      and (all is :nothing or any report in reports { all.depth() <= report.depth() })
+  }
+
   var counted = Set.of([own]), others = Share.nothing
-  for report in reports {
+  for at, report in reports {
+    invariant every share: Share {
+      counted.has(share) == (share == own or any i in 0..at { reports[i].share == share })
+    }
+
+    invariant every point: Point {
+      others.owns(point) == any i in 0..at { reports[i].share != own and reports[i].owns(point) }
+    }
+
+    invariant every i in 0..at {
+      every j in 0..at {
+        reports[i].share == own
+          or reports[j].share == own
+          or not reports[i].clashes_with(reports[j])
+      }
+    }
+
+    invariant others.is_simplest()
+    invariant others is :nothing or any i in 0..at { others.depth() <= reports[i].depth() }
+
     if counted.add(report.share) { others = try others.united(report.share) }
   }
 

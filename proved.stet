@@ -4,7 +4,7 @@
 // beside its stamp. It has a method for each thing that copies can do, and each method preserves
 // the World's claims, so the laws below hold after any sequence of them.
 
-import ./itc { Point, Stamp, Version, max_levels, order_of }
+import ./itc { Point, Report, Stamp, Version, max_levels, order_of }
 
 // A version, and the events that truly led to it, by their positions in the World's list.
 data Snapshot { version: Version, seen: Set<Int> }
@@ -79,6 +79,34 @@ pub proof fn version_reads_back(version: Version) {
 
 pub proof fn stamp_reads_back(stamp: Stamp) {
   claim identical(Stamp.decode(stamp.encode(), max_levels), stamp)
+}
+
+// The order of the reports makes no difference, and nor does how often each is in the list.
+pub fn order_of_reports_is_ignored(
+  edit a: Stamp,
+  edit b: Stamp,
+  a_reports: [Report],
+  b_reports: [Report],
+) -> Bool {
+  proved require identical(a, b)
+  proved require every report in a_reports { b_reports.has(report) }
+  proved require every report in b_reports { a_reports.has(report) }
+
+  claim result and a.version.compare(b.version) is :equal
+  claim every point: Point { a.owns(point) == b.owns(point) }
+
+  outcome_of_reclaim(edit a, a_reports) == outcome_of_reclaim(edit b, b_reports)
+}
+
+type Outcome = gained(Bool) | overlap | impossible_history
+
+fn outcome_of_reclaim(edit stamp: Stamp, reports: [Report]) -> Outcome {
+  Outcome.gained(stamp.reclaim(reports)) catch error {
+    match error {
+      itc.Overlap(_) => :overlap
+      itc.ImpossibleHistory(_) => :impossible_history
+    }
+  }
 }
 
 // ## With no limit passed

@@ -17,6 +17,10 @@ pub spec fn Share.owns(self, point: Point) -> Bool {
   }
 }
 
+pub spec fn Share.overlaps(self, other: Share) -> Bool {
+  any point: Point { @owns(point) and other.owns(point) }
+}
+
 // In the simplest form, an interval is only split if part of it is owned and part isn't.
 pub spec fn Share.is_simplest(self) -> Bool {
   :split(left, right) = self else return true
@@ -189,4 +193,28 @@ pub spec fn Share.unowned_point(self) -> Point {
 
   :split(left, right) = self else return :start
   if left is :whole { :right(right.unowned_point()) } else { :left(left.unowned_point()) }
+}
+
+// A part of the interval has just one simplest form.
+pub proof fn same_points_make_same_tree(a: Share, b: Share) {
+  require a.is_simplest(), b.is_simplest()
+  require every point: Point { a.owns(point) == b.owns(point) }
+
+  claim a == b
+
+  if a is :split(a_left, a_right) and b is :split(b_left, b_right) {
+    prove every point: Point { a_left.owns(point) == b_left.owns(point) } by {
+      prove a.owns(:left(point)) == b.owns(:left(point))
+    }
+
+    prove every point: Point { a_right.owns(point) == b_right.owns(point) } by {
+      prove a.owns(:right(point)) == b.owns(:right(point))
+    }
+
+    same_points_make_same_tree(a_left, b_left)
+    same_points_make_same_tree(a_right, b_right)
+  } else {
+    prove a.owns(a.owned_point()) == b.owns(b.owned_point())
+    prove a.owns(a.unowned_point()) == b.owns(b.unowned_point())
+  }
 }

@@ -37,3 +37,13 @@ proof fn a_round_halves_the_forks(later: Int, rounds: Int) {
 
   if rounds > 0 { a_round_halves_the_forks(later / 2, rounds - 1) }
 }
+
+proof fn reports_clash_by_their_trees(a: Report, b: Report) {
+  about a.clashes_with(b)
+
+  claim a.clashes_with(b) == (a.share != b.share and a.share.overlaps(b.share))
+
+  if every point: Point { a.owns(point) == b.owns(point) } {
+    shares.same_points_make_same_tree(a.share, b.share)
+  }
+}
