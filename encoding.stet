@@ -56,6 +56,15 @@ pub spec fn counts_bits(tree: Counts, base: Int) -> [Int] {
   }
 }
 
+// A split's header that has a tree where its number should be.
+spec fn malformed_header_bits() -> [Int] { [1, 1, 1, 0] }
+
+pub spec fn report_tag_bits() -> [Int] {
+  claim result == field(report_tag, 8)
+
+  [0, 0, 1, 0] + malformed_header_bits()
+}
+
 // What comes before a split's halves. A half is left out if it's flat at the lowest count.
 data Header { lowest: Count, has_left: Bool, has_right: Bool }
 
@@ -95,7 +104,11 @@ spec fn number_bits(number: Int, width: Int) -> [Int] {
 
 // ## Writing
 
-pub fn write_report_tag(edit out: streams.Writer) { out.put(report_tag, 8) }
+pub fn write_report_tag(edit out: streams.Writer) {
+  claim out.written() == (old out).written() + report_tag_bits()
+
+  out.put(report_tag, 8)
+}
 
 pub fn write_share(edit out: streams.Writer, share: Share) {
   proved require share.is_simplest()
@@ -202,7 +215,15 @@ pub fn Reader.new(bytes: [u8], depth_limit: Size) -> Reader {
 }
 
 pub fn Reader.report_tag(edit self) fails DecodeError {
-  if @field(8) != report_tag { fail :malformed }
+  claim succeeds == report_tag_bits().is_prefix_of((old self).rest())
+  claim if succeeds { (old self).rest() == report_tag_bits() + @rest() }
+
+  tag = @field(8)
+  prove if field(tag, 8) == report_tag_bits() { tag == report_tag } by {
+    streams.same_field_means_same_number(tag, report_tag, 8)
+  }
+
+  if tag != report_tag { fail :malformed }
 }
 
 // allow(deep-input): max_levels bounds it.
@@ -252,6 +273,10 @@ pub fn Reader.counts(edit self, base: Count = 0, depth: Int = 0) -> Counts fails
     }
   }
 
+  // This is how the readers of stamps and of versions meet a report's tag.
+  claim if ([0] + malformed_header_bits()).is_prefix_of((old self).rest()) { fails }
+  claim if report_tag_bits().is_prefix_of((old self).rest()) { fails }
+
   if depth > @depth_limit { fail :too_deep(@depth_limit) }
   if @flag() { return :flat(@count_above(base)) }
 
@@ -279,6 +304,8 @@ inline fn Reader.header(edit self, base: Count) -> Header fails DecodeError {
       succeeds and result == header and (old self).rest() == header_bits(header, base) + @rest()
     }
   }
+
+  claim if malformed_header_bits().is_prefix_of((old self).rest()) { fails }
 
   tag = @field(2)
   var has_left = tag != 0b00, has_right = tag != 0b01, lowest = base

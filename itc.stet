@@ -465,6 +465,7 @@ pub fn Version.encode(self) -> List<u8> {
 pub fn Version.decode(bytes: [u8], depth_limit: Size = default_depth_limit) -> Version
     fails DecodeError {
   claim if succeeds { result.depth() <= depth_limit }
+  claim if has_report_tag(bytes) { fails }
   claim never panics except ["deep recursion"]
   claim terminates
 
@@ -488,6 +489,10 @@ pub fn Stamp.encode(self) -> List<u8> {
 pub fn Stamp.decode(bytes: [u8], depth_limit: Size = default_depth_limit) -> Stamp
     fails DecodeError {
   claim if succeeds { result.depth() <= depth_limit }
+  claim if has_report_tag(bytes) { fails } by {
+    prove encoding.share_bits(:whole).is_prefix_of(streams.bits_of(bytes))
+  }
+
   claim never panics except ["deep recursion"]
   claim terminates
 
@@ -500,6 +505,8 @@ pub fn Stamp.decode(bytes: [u8], depth_limit: Size = default_depth_limit) -> Sta
 
 // `Stamp.decode` refuses these bytes, so sending them can't make a second owner.
 pub fn Report.encode(self) -> List<u8> {
+  claim has_report_tag(result)
+
   var out = streams.Writer.new()
   encoding.write_report_tag(edit out)
   encoding.write_share(edit out, @share)
@@ -510,6 +517,7 @@ pub fn Report.encode(self) -> List<u8> {
 pub fn Report.decode(bytes: [u8], depth_limit: Size = default_depth_limit) -> Report
     fails DecodeError {
   claim if succeeds { result.depth() <= depth_limit }
+  claim if not has_report_tag(bytes) { fails }
   claim never panics except ["deep recursion"]
   claim terminates
 
@@ -608,4 +616,8 @@ pub spec fn Version.is_merge_of(self, first: Version, reports: [Report]) -> Bool
       @at(point) == first.at(point)
         or any report in reports { @at(point) == report.version.at(point) }
     }
+}
+
+pub spec fn has_report_tag(bytes: [u8]) -> Bool {
+  encoding.report_tag_bits().is_prefix_of(streams.bits_of(bytes))
 }
