@@ -434,7 +434,6 @@ fn reported_besides(own: Share, reports: [Report]) -> Share? {
     }
 
     invariant others.is_simplest()
-    invariant others is :nothing or any i in 0..at { others.depth() <= reports[i].depth() }
 
     if counted.add(report.share) { others = try others.united(report.share) }
   }

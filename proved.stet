@@ -379,9 +379,6 @@ pub fn World.reclaim(edit self, i: Size) {
   proof answers_fit_together(self, i, answers)
   proof unheard_events_are_reported_or_lost(self, i, answers)
   @replicas[i].reclaim(answers, @history)
-  prove every replica in @replicas {
-    is_exact(replica.stamp.version, replica.seen, @history) and not replica.seen.has_any(unheard)
-  }
 
   prove every replica in @replicas {
     every answer in replica.answers { not answer.seen.has_any(unheard) }

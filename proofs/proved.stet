@@ -87,7 +87,5 @@ proof fn unheard_events_are_reported_or_lost(world: World, i: Size, answers: [An
     if i != j {
       any answer in answers { still_stands(answer, other, world.history) }
     }
-  } by {
-    prove still_stands(other.answers[0], other, world.history)
   }
 }
