@@ -1,27 +1,30 @@
 // A shopping list that's copied between devices. Nobody names the devices, and the stamps say
 // whether one copy can simply replace another, or both were edited and have to be merged.
 
-import itc { Stamp, Version }
+import itc { Report, Stamp, Version }
 
 type Device { name: Text, items: List<Text>, stamp: Stamp }
 
 // What goes over the network: the list, and the encoded version that says what it has seen.
 data Message { sender: Text, items: List<Text>, version: List<u8> }
 
-fn Device.report(self, what: Str) {
+// An answer to a roll call. It has the list too, since reclaiming takes in the sender's history.
+data Answer { message: Message, report: List<u8> }
+
+fn Device.show(self, what: Str) {
   Console.print("{"{@name} {what}".pad_end(46)}{@items.join(" ").pad_end(20)}{@stamp}")
 }
 
 fn Device.copy_to(edit self, name: Str) -> Device {
   device = Device { name, items: @items, stamp: @stamp.fork() }
-  device.report("is copied from {@name}")
+  device.show("is copied from {@name}")
   device
 }
 
 fn Device.add(edit self, item: Str) {
   @items.push(item)
   @stamp.event()
-  @report("adds {item}")
+  @show("adds {item}")
 }
 
 fn Device.message(self) -> Message {
@@ -33,15 +36,15 @@ fn Device.receive(edit self, message: Message) {
   order = @stamp.version.compare(theirs)
   @stamp.observe(theirs)
   match order {
-    :equal | :after => @report("has nothing to learn from {message.sender}")
+    :equal | :after => @show("has nothing to learn from {message.sender}")
     :before => {
       @items = message.items
-      @report("is behind {message.sender}, and catches up")
+      @show("is behind {message.sender}, and catches up")
     }
     :concurrent => {
       for item in message.items { @items.push_unique(item) }
       @stamp.event()  // The merged list is a change that neither device had seen.
-      @report("conflicts with {message.sender}, and merges")
+      @show("conflicts with {message.sender}, and merges")
     }
   }
 }
@@ -49,7 +52,19 @@ fn Device.receive(edit self, message: Message) {
 fn Device.retire(edit self, edit leaving: Device) {
   @receive(leaving.message())
   @stamp.join(edit leaving.stamp)
-  @report("takes back {leaving.name}'s share")
+  @show("takes back {leaving.name}'s share")
+}
+
+fn Device.answer(self) -> Answer {
+  @show("answers a roll call")
+  Answer { message: @message(), report: @stamp.report().encode() }
+}
+
+// Every other device that's still in use has to have answered.
+fn Device.write_off_the_rest(edit self, answers: [Answer]) {
+  for answer in answers { @receive(answer.message) }
+  has_gained = @stamp.reclaim(answers.map(answer => Report.decode(answer.report)))
+  @show(if has_gained { "takes back what nobody reported" } else { "finds that nothing was lost" })
 }
 
 fn main() {
@@ -64,6 +79,12 @@ fn main() {
   laptop.receive(phone.message())
 
   phone.retire(edit watch)
+
+  var tablet = phone.copy_to("tablet")
+  tablet.add("figs")
+  tablet.show("is left on a train")
+  laptop.write_off_the_rest([phone.answer()])
+
   laptop.retire(edit phone)
   laptop.add("rice")
 }
