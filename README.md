@@ -22,10 +22,10 @@ fn main() {
 }
 ```
 
-demo/main.stet keeps a shopping list on three devices, and shows their stamps as they change. Build it with `stet build demo/main.stet -o tmp/demo`.
+demo/main.stet keeps a shopping list on four devices, one of which is lost and written off, and shows their stamps as they change. Build it with `stet build demo/main.stet -o tmp/demo`.
 
 ## The calls
-A `Stamp` belongs to one copy. It owns part of an interval, and has a `version`, which is a tree of event counts over the whole interval. The compiler won't let you duplicate a Stamp. A `Version` owns nothing, so you can copy it, store it and send it.
+A `Stamp` belongs to one copy. It owns part of an interval, and has a `version`, which is a tree of event counts over the whole interval. The compiler won't let you duplicate a Stamp. A `Version` owns nothing, so you can copy it, store it and send it. The same goes for a `Report`, which says what a stamp owned and had seen, and has a `version` too.
 
 | Call | What it does |
 |-|-|
@@ -35,50 +35,128 @@ A `Stamp` belongs to one copy. It owns part of an interval, and has a `version`,
 | `stamp.event()` | Records a change. It fails with an `EventError` if the stamp owns nothing. |
 | `stamp.observe(version)` | Takes in the history of a copy that carries on. It fails with `ImpossibleHistory` if the version is ahead in the part that the stamp owns. |
 | `stamp.join(edit other)` | Takes in the other's history and all its ownership. It fails with `Overlap`, or else with `ImpossibleHistory` if either would refuse the other's version. |
+| `stamp.report()` | Returns a `Report` for a roll call, and leaves the stamp as it is. |
+| `stamp.reclaim(reports)` | Takes in the reports' histories, and all that neither they nor the stamp own. It returns whether it gained any ownership. It fails with `Overlap` if two of them overlap without owning the same part, or else with `ImpossibleHistory` if it would refuse a report's version. |
 | `a.compare(b)` | Returns the `Order` of two stamps, or of two versions. |
 | `stamp.owns_any()`, `stamp.owns_all()` | Say whether it owns something, and everything. |
 | `Version.empty()`, `a.merged(b)` | Return the version with no events, and the one with the events of both. |
-| `x.encode()`, `Stamp.decode(bytes)`, `Version.decode(bytes)` | Write and read bytes. Reading fails with a `DecodeError`. |
-| `"{x}"` | Prints the notation of the paper *Interval Tree Clocks* (Almeida, Baquero and Fonte, 2008). |
+| `x.encode()`, `Stamp.decode(bytes)`, `Version.decode(bytes)`, `Report.decode(bytes)` | Write and read bytes. Reading fails with a `DecodeError`. |
+| `"{x}"` | Prints the notation of the paper *Interval Tree Clocks* (Almeida, Baquero and Fonte, 2008). A report prints as `report ` and then its stamp. |
+
+## Writing off lost copies
+When a copy is lost, so is what it owned, and the other stamps grow. A roll call takes it back: each survivor sends a report, and one of them reclaims whatever nobody reported.
+
+```stet
+import clocks/itc { Report, Stamp }
+
+fn main() {
+  var laptop = Stamp.seed()
+  var phone = laptop.fork()
+  var tablet = phone.fork()
+  tablet.event()
+  stored = tablet.version
+
+  // The tablet is lost. The laptop observes what it left behind, and the phone reports.
+  laptop.observe(stored)
+  message = phone.report().encode()
+  has_gained = laptop.reclaim([Report.decode(message)])
+  Console.print("{has_gained}")  // true
+
+  laptop.join(edit phone)
+  laptop.event()
+  Console.print("{laptop}")  // (1, 1)
+}
+```
+
+The reports may come in any order, a copy may report more than once, and the reclaimer's own report may be among them. Reclaiming isn't an event. It does take in each report's history, as `observe` would, so take that copy's data too.
+
+The package can't tell a lost copy from a silent one. A roll call is **sound** only if you keep to these conditions, and no error is sure to tell you that you haven't:
+
+| Condition | What breaking it costs |
+|-|-|
+| **Every survivor but the reclaimer reports, and only that one reclaims.** | A part gets two owners: the reclaimer, and the silent copy or the second reclaimer. Their events can get the same version, so a conflict may compare as before, after or equal, and an edit be overwritten. They can't be joined, and may refuse each other's versions. |
+| **No survivor forks or joins between the first report and the reclaim.** Events and observing may go on. | At best, `reclaim` fails with `Overlap`, and you start again with new reports. But if the part that moved is in no report, it gets two owners, as above. |
+| **A lost copy's stamp is never used again. Nor is any version that holds a lost copy's event that neither the reports nor the reclaimer had seen.** So observe stored versions first. | The stamp is a second owner. The version has counts that the reclaimer will use again for other events. The reclaimer refuses it with `ImpossibleHistory` until it has caught up, and then wrongly seems to have seen that event. |
+
+- A lost copy's events include those of any copies that were joined into it.
+- The last condition covers a message that's still on its way, and a survivor's own version. So a survivor that hears of a lost copy's event after it has reported has to report again, before the reclaim.
+- If a copy that was written off turns up, drop its stamp and its version, and give it a new fork, as you would for an old save.
+- A copy whose report is in the list counts as a survivor. If it's lost after reporting, its part waits for the next roll call.
+
+### When every stamp is lost
+A new seed would refuse your stored versions, since they're ahead in its part. So make a stamp that owns nothing, have it observe every version that you'll go on using, and reclaim with no reports:
+
+```stet
+import clocks/itc { Stamp, Version }
+
+fn carry_on_from(stored: [Version]) -> Stamp {
+  // A stamp that was joined into another owns nothing, so it may observe anything.
+  var scratch = Stamp.seed()
+  var stamp = scratch.fork()
+  scratch.join(edit stamp)
+
+  for version in stored { stamp.observe(version) }
+  _ = stamp.reclaim([])
+  stamp
+}
+
+fn main() {
+  var lost = Stamp.seed()
+  lost.event()
+  stored = lost.version
+
+  var stamp = carry_on_from([stored])
+  stamp.event()
+  Console.print("{stamp}")  // (1, 2)
+  Console.print("{stamp.version.compare(stored)}")  // after
+}
+```
 
 ## What's up to you
 - **Use one seed** for each thing that's copied. Comparing stamps from different seeds means nothing.
 - **Use a stamp's bytes once.** A decoded stamp replaces the one that was encoded. If you decode it twice, or restore a save from before a fork, a join or an event that others have heard of, two events can get the same version. So save a stamp before you send out its version or a fork of it.
-- **Only take in bytes that you trust, and keep track of which kind they are.** They have no checksum, and a version's bytes may decode as a stamp that owns everything, or a stamp's as a version. Observing a false version can't be undone.
+- **Only take in bytes that you trust, and keep track of which kind they are.** They have no checksum, and a version's bytes may decode as a stamp that owns everything, or a stamp's as a version. Only a report's are never taken for another kind. Observing a false version, or reclaiming with a false report, can't be undone.
 - **Limit the size of the bytes that you take in.** `decode` limits only their depth, and a tree takes far more memory than its bytes. In JavaScript, 20 MB can use up Node's heap.
 - **If a copy is restored from an old save, drop its stamp, and take a new fork from a healthy copy.** The fork has that copy's history, so take its data too, and record any edits that you keep as a new event.
 - **Don't count on `ImpossibleHistory` to find every mistake.** It points to an old save, another seed or damaged bytes, but a stamp can only check the part that it owns. It can miss an old save, such as one that has since recorded as many events as it forgot, and it accepts a version that's false only in other copies' parts. A copy that takes in such a version passes it on, and may then be refused by those parts' owners. So the stamp that refuses may be the healthy one. `compare` and `merged` take any versions.
-- **Join a copy's stamp back when you discard the copy.** Comparisons stay right if you don't, but its share is lost, and the other stamps can't simplify there.
+- **Join a copy's stamp back when you discard the copy.** Comparisons stay right if you don't, but its share is lost, and the other stamps can't simplify there until a roll call.
 - **Join a copy into its parent or its own fork where you can.** Each fork can add a level, which only goes when its two halves are in one stamp again. If each worker forks its successor and is then joined into a server, the stamps grow with every worker, though only two are left. Fork the successor from the server instead.
-- **Don't fork one stamp without end.** A fork that would make a stamp deeper than its `depth_limit` fails with `ForkLimit`, and `decode` refuses a deeper tree. That limit is 1,000 on every target, unless you pass another, up to `max_levels`, which is 10,000. So a hub's 1,001st `fork` needs a limit passed, and so does opening a save that's deeper than 1,000 levels, even one from an earlier release. Have every copy pass the same limit to `fork`, `fork_many` and both `decode`s, or one may write bytes that another refuses.
+- **Don't fork one stamp without end.** A fork that would make a stamp deeper than its `depth_limit` fails with `ForkLimit`, and `decode` refuses a deeper tree. That limit is 1,000 on every target, unless you pass another, up to `max_levels`, which is 10,000. So a hub's 1,001st `fork` needs a limit passed, and so does opening a save that's deeper than 1,000 levels, even one from an earlier release. Have every copy pass the same limit to `fork`, `fork_many` and each `decode`, or one may write bytes that another refuses.
 - **Only raise `depth_limit` in a native Stet program,** where any limit is safe. The calls recurse, and more than 1,000 levels may not fit on the stack in JavaScript, in Wasm or in a library that another language calls. There, with a limit of 10,000, about 1 KB of bad bytes can make `decode` panic. A browser may need a limit below the default.
 
-Calls take time in proportion to the trees' sizes, at most. A seed is 1 byte, and each of 1,000 stamps from `fork_many` is at most 4. Among 16 copies, after 100,000 random forks, events and joins, the largest stamp was 165 bytes. That depends on who joins whom: 10,000 of those successive workers leave the server with 15 KB.
+Calls take time in proportion to the trees' sizes, at most. A seed is 1 byte, and each of 1,000 stamps from `fork_many` is at most 4. Among 16 copies, after 100,000 random forks, events and joins, the largest stamp was 165 bytes. That depends on who joins whom: 10,000 of those successive workers leave the server with 15 KB. When 10,000 copies came and went among four, with a tenth lost and a roll call after every 100th, no stamp passed 114 bytes in five runs. Reclaiming with 50,000 small reports took 0.3 seconds.
 
 ## What's proved
-- Start from one seed, and make any sequence of forks (one or many at a time), events, joins, observations and merges. Along the way, copies may be lost, versions sent as bytes, and stamps replaced by what their bytes decode to. Then two stamps, or two versions, compare exactly as the sets of events that they've seen do (proved.stet).
-- No two of those stamps overlap, and none is ever refused a `join` or an `observe`, however late or often a version arrives. Only a lost copy loses ownership, so a stamp that all the others were joined into owns everything.
+- Start from one seed, and make any sequence of forks (one or many at a time), events, joins, observations, merges and sound roll calls. Along the way, copies may be lost, versions and reports sent as bytes, and stamps replaced by what their bytes decode to. Then two stamps, or two versions, compare exactly as the sets of events that they've seen do (proved.stet). That leaves out the versions that a sound roll call says never to use again.
+- No two of those stamps overlap, and none is ever refused a `join` or an `observe`, however late or often a version arrives. Only a lost copy loses ownership, so if none was lost since the last roll call, a stamp that all the others were joined into owns everything.
+- A sound roll call is never refused, and afterward every part of the interval has exactly one owner among the survivors.
 - `fork` and `fork_many` divide a stamp's ownership without losing or sharing any, and if it owned something, all the stamps do. A join hands all of it over.
 - `fork` fails exactly when the stamp owns a single piece that's already as deep as the limit. `fork_many(n)` returns n stamps with the same history, and makes the ownership at most log2(n + 1) levels deeper, rounded up. It forks every stamp in turn, a round at a time, and fails exactly when one of those forks would. So it succeeds whenever there's room for that many levels.
 - `observe` fails exactly when the version has a higher count than the stamp's somewhere in the part that the stamp owns. So a stamp that owns nothing may observe anything, and a new seed only the empty version.
 - A join fails with `Overlap` exactly when the stamps overlap, and with `ImpossibleHistory` exactly when they don't and either would refuse the other's version.
-- Observing or joining never changes a count in the part that a stamp already owned, whatever it's given.
-- A refused `fork`, `fork_many`, `observe`, `join` or `event` changes nothing.
+- A report has just the ownership and the version that its stamp had.
+- After `reclaim`, a stamp owns exactly what it did and what no report does, and each count is the highest of its own and the reports'. It returns true exactly when it gained ownership. The reports' order makes no difference, and nor do repeats.
+- `reclaim` fails with `Overlap` exactly when two reports, or a report and the stamp, overlap without owning the same part. Otherwise it fails with `ImpossibleHistory` exactly when the stamp, as it was, would refuse to observe some report's version.
+- Observing, joining or reclaiming never changes a count in the part that a stamp already owned, whatever it's given.
+- A refused `fork`, `fork_many`, `observe`, `join`, `reclaim` or `event` changes nothing.
 - An event raises a count that its stamp owns, lowers none, and changes no others. No other such change leaves a tree with fewer nodes. It fails only if the stamp owns nothing, or all its counts are at 2^63 - 1.
-- Every stamp and version is in its simplest form and within `max_levels`, even a decoded one. Two versions compare as equal exactly when they're `==`.
-- With a `depth_limit` of `max_levels`, the bytes of every stamp and version are accepted, and decode to the same value.
-- If the copies of one seed all pass the same limit, none of their stamps or versions gets deeper than that, so their bytes are still accepted. Decoding never returns a deeper one. If they pass none, that holds with a limit of 1,000.
+- Every stamp, version and report is in its simplest form and within `max_levels`, even a decoded one. Two versions compare as equal exactly when they're `==`.
+- With a `depth_limit` of `max_levels`, the bytes of every stamp, version and report are accepted, and decode to the same value.
+- A report takes one byte more than its stamp. With any limit, the readers of stamps and versions refuse its bytes, and its reader refuses theirs.
+- If the copies of one seed all pass the same limit, none of their stamps, versions or reports gets deeper than that, so their bytes are still accepted. Decoding never returns a deeper one. If they pass none, that holds with a limit of 1,000.
 - Whatever bytes and `depth_limit` it's given, decoding ends, and can only panic by running out of stack or memory.
 
 ### Where the proofs stop
 - They don't cover running out of stack or memory, and they assume the claims of Stet's own libraries.
-- The proof about the true history assumes one seed, and that a stamp's bytes are used once, in place of a stamp that hasn't changed since. Nothing checks that for you, except for the mistakes that `Overlap` and `ImpossibleHistory` catch.
+- The proof about the true history assumes one seed, that every roll call is sound, and that a stamp's bytes are used once, in place of a stamp that hasn't changed since. Nothing checks that for you, except for the mistakes that `Overlap` and `ImpossibleHistory` catch.
 - The round trip is about the bytes that `encode` wrote. There's no checksum, so damaged bytes may decode as another value.
 
 ## What's only tested
 - 10,000 levels fit on a native program's stack, and 100,000 copies at once work (test/large.stet). The decoder gives up at that depth, however high a `depth_limit` you pass.
+- Roll calls keep those four copies' stamps within 300 bytes, and reclaiming with 50,000 reports takes under 10 seconds (test/large.stet).
 - The default of 1,000 levels fits in JavaScript and in Wasm under Node, and deeper bytes are refused there without a crash (test/small_stack.sh). No browser was tried.
-- Bytes that are cut short, have data left over or hold too large a count are refused, each with its own error. Bytes that aren't in the simplest form keep their meaning when they're simplified.
+- Bytes that are cut short, have data left over or hold too large a count are refused, each with its own error, which is the same for a report as for a stamp. Bytes that aren't in the simplest form keep their meaning when they're simplified.
 - The bytes, the printed text, the part that a fork keeps and the choice among equally small trees match a plain copy of the paper's equations (tests/paper.tests). No other implementation was at hand to compare with.
 - `fork_many` of a seed leaves no stamp with more than twice another's share. The shares aren't always equal: `fork_many(2)` leaves a quarter, a half and a quarter.
-- The compiler refuses to duplicate a Stamp, or to change its parts from outside (test/misuse.sh).
+- The compiler refuses to duplicate a Stamp, to change its parts or a Report's from outside, or to have a Report record, fork or be joined (test/misuse.sh).
+- The examples on this page print what their comments say (test/readme.sh).
