@@ -4,9 +4,9 @@
 - **Is a copy that's lost after it has reported still a survivor?** It's taken to be one, since
   `reclaim` never gains what a report owns. So rule 10 counts it as the owner of its part, which is
   only written off at the next roll call.
-- **Are the events of a copy that was joined into a lost copy "a lost copy's events"?** They're taken
-  to be, since their part is reclaimed too. Otherwise a stored version that held one would break
-  rule 1 after a roll call that hadn't heard of it.
+- **Are the events of a copy that was joined into a lost copy "a lost copy's events"?** They're
+  taken to be, since their part is reclaimed too. Otherwise a stored version that held one would
+  break rule 1 after a roll call that hadn't heard of it.
 
 ## Rules that must always hold
 1. A comparison says before, after, equal or concurrent exactly as the true history does.

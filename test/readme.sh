@@ -7,8 +7,8 @@ trap 'rm -f tmp/readme.stet' EXIT
 examples=$(grep -c '^```stet$' README.md)
 for wanted in $(seq "$examples"); do
   # Inside the package, its name has no scope.
-  awk -v wanted="$wanted" '/^```/ { is_inside = /stet/ && ++seen == wanted; next } is_inside' README.md |
-    sed 's|^import clocks/|import |' > tmp/readme.stet
+  awk -v wanted="$wanted" '/^```/ { is_inside = /stet/ && ++seen == wanted; next } is_inside' \
+    README.md | sed 's|^import clocks/|import |' > tmp/readme.stet
   expected=$(sed -n 's|, which .*||; s|.*Console\.print.*  // ||p' tmp/readme.stet)
   printed=$(stet run tmp/readme.stet)
   if [ -z "$printed" ] || [ "$printed" != "$expected" ]; then
