@@ -1,12 +1,12 @@
 # Notes
 
 ## Open questions
-- **Is a copy that's lost after it has reported still a survivor?** It's taken to be one, since
-  `reclaim` never gains what a report owns. So rule 10 counts it as the owner of its part, which is
-  only written off at the next roll call.
-- **Are the events of a copy that was joined into a lost copy "a lost copy's events"?** They're
-  taken to be, since their part is reclaimed too. Otherwise a stored version that held one would
-  break rule 1 after a roll call that hadn't heard of it.
+- **Should text that isn't in its simplest form be simplified, or refused?** The ticket has any text
+  print again as it was written, but `((1, 1), (0, 2, 2))` can't without breaking rule 5. It's read
+  and simplified, as bytes are, so it prints as `(1, 2)`.
+- **May text be refused for its depth?** The ticket has any text of the form read, but a deep one
+  would break rules 6 and 7. So `parse` takes the same `depth_limit` as `decode`, and a value that's
+  over 1,000 levels deep only reads back with a limit passed.
 
 ## Rules that must always hold
 1. A comparison says before, after, equal or concurrent exactly as the true history does.
@@ -28,6 +28,9 @@
 11. All of these rules hold with sound roll calls at any points in a history.
 12. A report reads back as itself. Its bytes are never accepted as a stamp or a version, nor theirs
     as a report.
+13. What a stamp, version or report prints reads back as the same value, with any `depth_limit` that
+    its bytes would read back with.
+14. No text is accepted as two kinds, so a report's text never makes an owner.
 
 ## Other rules
 - Forking, joining, observing and reclaiming aren't events, so a new fork compares as equal to its
@@ -48,3 +51,5 @@
 - "The cheapest place" is the one that adds the fewest nodes to the tree, then the one nearest the
   root, and then the one on the right.
 - A `depth_limit` over `max_levels` counts as `max_levels`.
+- Text is too deep at the first bracket that opens a level past the `depth_limit`, even if the tree
+  would simplify to fewer levels. The brackets around a whole stamp aren't a level.
