@@ -25,7 +25,7 @@ const widest = 63
 // stack. This many levels fit easily on a native program's, but not on JavaScript's or Wasm's.
 pub const max_levels = 10_000
 
-type Levels = Int where 0 <= it <= max_levels
+pub type Levels = Int where 0 <= it <= max_levels
 
 // No stamp or version starts with this byte. Whether 001 is read as a share or as a split, counts
 // come next, and 0 11 1 0 has a tree where its number should be.

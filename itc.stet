@@ -12,6 +12,7 @@ part proofs/itc
 import ./counts { Counts }
 import ./encoding
 import ./events
+import ./notation
 import ./points
 import ./shares { Share }
 import ./streams
@@ -526,6 +527,21 @@ pub fn Report.decode(bytes: [u8], depth_limit: Size = default_depth_limit) -> Re
   version = Version { counts: input.counts() }
   input.finish()
   Report { share, version }
+}
+
+// ## Reading text
+
+pub type ParseError = notation.ParseError
+pub type ParseProblem = notation.ParseProblem
+
+// Reads what a version prints, such as "(0, 1, 0)", with any spacing. Like `decode`, it simplifies
+// what it reads, and refuses a tree that's deeper than `depth_limit`.
+pub fn Version.parse(text: Str, depth_limit: Size = default_depth_limit) -> Version
+    fails ParseError {
+  var input = notation.Reader.new(text, depth_limit)
+  version = Version { counts: input.counts() }
+  input.finish()
+  version
 }
 
 // ## The terms that the claims use

@@ -1,0 +1,94 @@
+// Reads the paper's notation, which is what stamps, versions and reports print.
+//
+//     share    0, 1 or (share, share)
+//     counts   number or (number, counts, counts), each relative to its parent's
+//     stamp    (share, counts)
+//     report   report stamp
+//
+// A number has no sign or leading zero. Blanks may come before or after any piece.
+
+import ./counts { Count, Counts }
+import ./encoding { Levels, max_levels }
+
+const blanks = ascii_set(" \t\r\n")
+const digits = ascii_set("0123456789")
+
+// `too_deep` holds the limit that applied.
+pub type ParseProblem = malformed | count_too_large | too_deep(Size)
+
+// The first problem from the left, and how many characters come before it.
+pub data ParseError { problem: ParseProblem, position: Size }
+
+pub ParseError is Shown {
+  fn text(self) -> Text {
+    match @problem {
+      :malformed => "the text is malformed at position {@position}"
+      :count_too_large =>
+        "the number at position {@position} is too large, taking a count past {Int.max_value()}"
+      :too_deep(limit) => "a tree is deeper than the depth_limit of {limit} at position {@position}"
+    }
+  }
+}
+
+// It only moves past ASCII, so `position` counts characters as well as bytes. A tree that wasn't
+// written in its simplest form is simplified, since comparisons rely on that form.
+pub type Reader { bytes: [u8], position: Size, depth_limit: Levels } where position <= bytes.size
+
+pub fn Reader.new(text: Str, depth_limit: Size) -> Reader {
+  Reader { bytes: text.bytes, position: 0, depth_limit: min(depth_limit, max_levels) }
+}
+
+// allow(deep-input): max_levels bounds it.
+pub fn Reader.counts(edit self, base: Count = 0, depth: Int = 0) -> Counts fails ParseError {
+  decreases @depth_limit - depth
+
+  if not @opens_level(depth) { return :flat(@count_above(base)) }
+  common = @count_above(base)
+  @mark(',')
+  left = @counts(common, depth + 1)
+  @mark(',')
+  right = @counts(common, depth + 1)
+  @mark(')')
+  counts.of_halves(left, right)
+}
+
+pub fn Reader.finish(edit self) fails ParseError {
+  @skip_blanks()
+  if @position < @bytes.size { fail @error(:malformed) }
+}
+
+// Moves past the opening bracket of a split, if that's the next piece.
+fn Reader.opens_level(edit self, depth: Int) -> Bool fails ParseError {
+  @skip_blanks()
+  if not @is_at('(') { return false }
+  if depth >= @depth_limit { fail @error(:too_deep(@depth_limit)) }
+  @position += 1
+  true
+}
+
+fn Reader.count_above(edit self, base: Count) -> Count fails ParseError {
+  @skip_blanks()
+
+  // A zero is a whole number, so a digit after it is left for the caller to refuse.
+  end = if @is_at('0') { @position + 1 } else { @bytes.skip(@position, digits) }
+  if end == @position { fail @error(:malformed) }
+  number = @bytes[@position..end].parse_digits_max(10, Int.max_value() - base)
+    else fail @error(:count_too_large)
+  @position = end
+  base + number
+}
+
+// Moves past a bracket or a comma, which has to be the next piece.
+fn Reader.mark(edit self, wanted: u8) fails ParseError {
+  @skip_blanks()
+  if not @is_at(wanted) { fail @error(:malformed) }
+  @position += 1
+}
+
+fn Reader.skip_blanks(edit self) { @position = @bytes.skip(@position, blanks) }
+
+fn Reader.is_at(self, wanted: u8) -> Bool { @bytes.get(@position) == wanted }
+
+fn Reader.error(self, problem: ParseProblem) -> ParseError {
+  ParseError { problem, position: @position }
+}
