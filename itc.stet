@@ -544,6 +544,24 @@ pub fn Version.parse(text: Str, depth_limit: Size = default_depth_limit) -> Vers
   version
 }
 
+// Reads what a stamp prints, such as "((1, 0), 2)". The result replaces the stamp that was printed,
+// which mustn't have been used since, so the text may be used only once.
+pub fn Stamp.parse(text: Str, depth_limit: Size = default_depth_limit) -> Stamp fails ParseError {
+  var input = notation.Reader.new(text, depth_limit)
+  (share, tree) = input.stamp()
+  input.finish()
+  Stamp { share, version: Version { counts: tree } }
+}
+
+// Reads what a report prints, such as "report ((1, 0), 2)", which `Stamp.parse` refuses.
+pub fn Report.parse(text: Str, depth_limit: Size = default_depth_limit) -> Report fails ParseError {
+  var input = notation.Reader.new(text, depth_limit)
+  input.report_word()
+  (share, tree) = input.stamp()
+  input.finish()
+  Report { share, version: Version { counts: tree } }
+}
+
 // ## The terms that the claims use
 
 pub spec fn Version.at(self, point: Point) -> Int { @counts.at(point) }

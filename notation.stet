@@ -9,6 +9,7 @@
 
 import ./counts { Count, Counts }
 import ./encoding { Levels, max_levels }
+import ./shares { Share }
 
 const blanks = ascii_set(" \t\r\n")
 const digits = ascii_set("0123456789")
@@ -36,6 +37,37 @@ pub type Reader { bytes: [u8], position: Size, depth_limit: Levels } where posit
 
 pub fn Reader.new(text: Str, depth_limit: Size) -> Reader {
   Reader { bytes: text.bytes, position: 0, depth_limit: min(depth_limit, max_levels) }
+}
+
+pub fn Reader.report_word(edit self) fails ParseError {
+  @skip_blanks()
+  for letter in "report".bytes { @character(letter) }
+}
+
+pub fn Reader.stamp(edit self) -> (Share, Counts) fails ParseError {
+  @mark('(')
+  share = @share()
+  @mark(',')
+  tree = @counts()
+  @mark(')')
+  (share, tree)
+}
+
+// allow(deep-input): max_levels bounds it.
+fn Reader.share(edit self, depth: Int = 0) -> Share fails ParseError {
+  decreases @depth_limit - depth
+
+  if not @opens_level(depth) {
+    is_owned = @is_at('1')
+    @character(if is_owned { '1' } else { '0' })
+    return if is_owned { :whole } else { :nothing }
+  }
+
+  left = @share(depth + 1)
+  @mark(',')
+  right = @share(depth + 1)
+  @mark(')')
+  shares.of_halves(left, right)
 }
 
 // allow(deep-input): max_levels bounds it.
@@ -81,6 +113,10 @@ fn Reader.count_above(edit self, base: Count) -> Count fails ParseError {
 // Moves past a bracket or a comma, which has to be the next piece.
 fn Reader.mark(edit self, wanted: u8) fails ParseError {
   @skip_blanks()
+  @character(wanted)
+}
+
+fn Reader.character(edit self, wanted: u8) fails ParseError {
   if not @is_at(wanted) { fail @error(:malformed) }
   @position += 1
 }

@@ -1,4 +1,4 @@
-import itc { ParseError, Version }
+import itc { ParseError, Report, Stamp, Version }
 
 test "a version that's read prints the same, and compares by its counts" {
   version = Version.parse("(0, 1, (0, 0, 4))")
@@ -73,4 +73,65 @@ test "an error's description shows its position" {
     == "the number at position 25 is too large, taking a count past 9223372036854775807"
   expect "{ParseError { problem: :too_deep(1), position: 7 }}"
     == "a tree is deeper than the depth_limit of 1 at position 7"
+}
+
+test "a stamp that's read owns what its text says" {
+  expect Stamp.parse("(1, 0)").encode() == Stamp.seed().encode()
+  expect not Stamp.parse("(0, 0)").owns_any()
+
+  var stamp = Stamp.parse("((1, 0), (0, 1, 0))"), other = Stamp.parse("((0, 1), 0)")
+  stamp.event()
+  expect "{stamp}" == "((1, 0), (0, 2, 0))"
+  stamp.join(edit other)
+  expect "{stamp}" == "(1, (0, 2, 0))"
+}
+
+test "a stamp reclaims with a report that's read" {
+  var stamp = Stamp.parse("((1, 0), (0, 1, 0))")
+  expect stamp.reclaim([Report.parse("report ((0, (1, 0)), (0, 0, (0, 0, 2)))")])
+  expect "{stamp}" == "((1, (0, 1)), (0, 1, (0, 0, 2)))"
+}
+
+test "spacing is optional at either end and between the pieces" {
+  expect "{Stamp.parse("\t( (1,0) ,(0,1,0) )\r\n")}" == "((1, 0), (0, 1, 0))"
+  expect "{Report.parse(each("report(1,3)", "\n report\t( 1 , 3 ) "))}" == "report (1, 3)"
+}
+
+test "one kind's text is malformed as another" {
+  expect Stamp.parse("report (1, 0)") fails ParseError { problem: :malformed, position: 0 }
+  expect Version.parse("report (1, 0)") fails ParseError { problem: :malformed, position: 0 }
+  expect Report.parse("(1, 0)") fails ParseError { problem: :malformed, position: 0 }
+  expect Version.parse("(1, 0)") fails ParseError { problem: :malformed, position: 5 }
+  expect Stamp.parse("(0, 1, 0)") fails ParseError { problem: :malformed, position: 5 }
+  expect Stamp.parse("3") fails ParseError { problem: :malformed, position: 0 }
+}
+
+test "a stamp is malformed at the first character that can't come next" {
+  (text, at) = each(("(2, 0)", 1), ("(10, 0)", 2), ("(1, 0) x", 7), ("((1, 0, 0), 0)", 6), ("(", 1))
+  expect Stamp.parse(text) fails ParseError { problem: :malformed, position: at }
+}
+
+test "a report is malformed at the first character that can't come next" {
+  (text, at) = each(
+    ("repo rt (1, 0)", 4),
+    ("rep", 3),
+    ("Report (1, 0)", 0),
+    ("reports (1, 0)", 6),
+    ("report report (1, 0)", 7),
+    ("report (1, 0))", 13),
+  )
+  expect Report.parse(text) fails ParseError { problem: :malformed, position: at }
+}
+
+test "a stamp or a report that wasn't typed in its simplest form is simplified" {
+  expect "{Stamp.parse("((1, 1), (0, 2, 2))")}" == "(1, 2)"
+  expect not Stamp.parse("((0, (0, 0)), 0)").owns_any()
+  expect Report.parse("report ((1, 1), 0)") == Stamp.seed().report()
+}
+
+test "the brackets around a stamp aren't a level" {
+  text = "((0, (1, 0)), (0, 1, 0))"
+  expect "{Stamp.parse(text, depth_limit: 2)}" == text
+  expect Stamp.parse(text, depth_limit: 1) fails ParseError { problem: :too_deep(1), position: 5 }
+  expect Stamp.parse("(1, 0)", depth_limit: 0).owns_all()
 }
