@@ -1,7 +1,7 @@
 // Compares the package with the paper's equations, written as plainly as they can be. The counts
 // here are relative to their parents', as they are there.
 
-import itc { Stamp }
+import itc { Report, Stamp, Version }
 import random
 
 type Id = zero | one | pair(Id, Id)
@@ -162,6 +162,9 @@ test "every stamp is the one that the paper's equations give" (seed: u64) {
     expect bits_of(twin.stamp.encode()) == padded(id_bits(twin.id) + tree_bits(twin.tree))
     expect bits_of(twin.stamp.version.encode()) == padded(tree_bits(twin.tree))
     expect "{Stamp.decode(twin.stamp.encode())}" == "{twin.stamp}"
+    expect Stamp.parse("{twin.stamp}").encode() == twin.stamp.encode()
+    expect Version.parse("{twin.stamp.version}") == twin.stamp.version
+    expect Report.parse("{twin.stamp.report()}") == twin.stamp.report()
     twins.push(twin)
   }
 }
@@ -219,6 +222,35 @@ test "any stamp from another writer is simplified, and carries on as the paper s
     stamp.event()
     tree = event(id, tree)
   }
+}
+
+// Puts any spacing, or none, on each side of every bracket and comma, and at the ends.
+fn respaced(edit rng: random.Rng, text: Str) -> Text {
+  var out = random_spacing(edit rng)
+  for c in text.replace(" ", "").chars {
+    is_mark = c is '(' | ',' | ')'
+    if is_mark { out.add(random_spacing(edit rng)) }
+    out.push_char(c)
+    if is_mark { out.add(random_spacing(edit rng)) }
+  }
+
+  out + random_spacing(edit rng)
+}
+
+fn random_spacing(edit rng: random.Rng) -> Text {
+  Text.from_chars(List.filled_by(rng.below(3), _ => " \t\r\n".char_list()[rng.below(4)]))
+}
+
+test "any typed text is read in its simplest form, however it's spaced" (seed: u64) {
+  var rng = random.new(seed)
+  id = random_id(edit rng, 4)
+  tree = random_tree(edit rng, 4)
+  typed = "({id_text(id)}, {tree_text(tree)})"
+  version = tree_text(simplest_tree(tree))
+  stamp = "({id_text(simplest_id(id))}, {version})"
+  expect "{Version.parse(respaced(edit rng, tree_text(tree)))}" == version
+  expect "{Stamp.parse(respaced(edit rng, typed))}" == stamp
+  expect "{Report.parse(respaced(edit rng, "report {typed}"))}" == "report {stamp}"
 }
 
 // The paper refuses nothing. To say what's refused, these cut the interval into `size` equal cells,
