@@ -19,6 +19,7 @@ fn gather(edit first: Stamp, take forks: List<Stamp>) -> Size {
 
   bytes = first.version.encode()
   check(Version.decode(bytes) == first.version, "the gathered version reads back")
+  check(Version.parse("{first.version}") == first.version, "its text reads back too")
   check(first.compare(leaving[0]) == :after, "the gathered version comes after its parts")
   for edit stamp in leaving { first.join(edit stamp) }
   first.event()
@@ -57,11 +58,13 @@ fn deep() -> Text {
   bytes = stamp.encode()
   var restored = Stamp.decode(bytes, max_levels)
   check("{restored}" == "{stamp}", "a deep stamp reads back")
+  check(Stamp.parse("{stamp}", max_levels).encode() == bytes, "a deep stamp's text reads back")
   restored.join(edit sibling)
   restored.event()
   check(restored.compare(stamp) == :after, "a deep join comes after its parts")
 
   report = Report.decode(restored.report().encode(), max_levels)
+  check(Report.parse("{report}", max_levels) == report, "a deep report's text reads back")
   check(sibling.reclaim([report, restored.report()]), "the lost forks are written off")
   sibling.join(edit restored)
   check(sibling.owns_all(), "the deep survivors own everything")

@@ -1,7 +1,7 @@
 // A caller whose stack is small, and who passes no `depth_limit`, or one of at most 1,000.
 // test/small_stack.sh runs these as JavaScript and as Wasm too.
 
-import itc { Report, Stamp, Version }
+import itc { ParseError, Report, Stamp, Version }
 import random
 import ./bits { packed }
 
@@ -145,4 +145,35 @@ test "with no limit passed, a roll call works at 1,000 levels" (seed: u64) {
   expect "{Stamp.decode(reclaimer.encode())}" == "{reclaimer}"
   reclaimer.join(edit survivor)
   expect reclaimer.owns_all()
+}
+
+test "with no limit passed, text of any shape reads back at 1,000 levels" (seed: u64) {
+  var rng = random.new(seed)
+  share = deep_share(edit rng, 1_000)
+  stamp = Stamp.decode(packed(share + deep_counts(edit rng, 1_000)))
+  expect Stamp.parse("{stamp}").encode() == stamp.encode()
+  expect Version.parse("{stamp.version}") == stamp.version
+  expect Report.parse("{stamp.report()}") == stamp.report()
+}
+
+fn too_deep_at(position: Size) -> ParseError { ParseError { problem: :too_deep(1_000), position } }
+
+test "with no limit passed, text is refused at its 1,001st level" {
+  levels = each(1_001, 100_000)
+  share = "(".repeat(levels) + "1" + ",0)".repeat(levels)
+  counts = "(0,".repeat(levels) + "1" + ",0)".repeat(levels)
+  expect Version.parse(counts) fails too_deep_at(3_000)
+  expect Stamp.parse("(1,{counts})") fails too_deep_at(3_003)
+  expect Stamp.parse("({share},0)") fails too_deep_at(1_001)
+  expect Report.parse("report(1,{counts})") fails too_deep_at(3_009)
+  expect Report.parse("report({share},0)") fails too_deep_at(1_007)
+}
+
+test "the largest count is read from text exactly" {
+  text = "(9223372036854775806, 0, 1)"
+  expect "{Version.parse(text)}" == text
+  expect Version.parse("(9223372036854775806, 0, 2)") fails ParseError {
+    problem: :count_too_large,
+    position: 25,
+  }
 }

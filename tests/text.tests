@@ -135,3 +135,14 @@ test "the brackets around a stamp aren't a level" {
   expect Stamp.parse(text, depth_limit: 1) fails ParseError { problem: :too_deep(1), position: 5 }
   expect Stamp.parse("(1, 0)", depth_limit: 0).owns_all()
 }
+
+fn nested_version(levels: Size) -> Text { "(0, ".repeat(levels) + "1" + ", 0)".repeat(levels) }
+
+test "a higher depth_limit reads 10,000 levels, and no more" {
+  limit = each(10_000, 10_001, 1 << 56)
+  expect "{Version.parse(nested_version(10_000), limit)}" == nested_version(10_000)
+  expect Version.parse(nested_version(10_001), limit) fails ParseError {
+    problem: :too_deep(10_000),
+    position: 40_000,
+  }
+}
