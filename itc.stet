@@ -538,6 +538,10 @@ pub type ParseProblem = notation.ParseProblem
 // what it reads, and refuses a tree that's deeper than `depth_limit`.
 pub fn Version.parse(text: Str, depth_limit: Size = default_depth_limit) -> Version
     fails ParseError {
+  claim if succeeds { result.depth() <= depth_limit }
+  claim never panics except ["deep recursion"]
+  claim terminates
+
   var input = notation.Reader.new(text, depth_limit)
   version = Version { counts: input.counts() }
   input.finish()
@@ -547,6 +551,10 @@ pub fn Version.parse(text: Str, depth_limit: Size = default_depth_limit) -> Vers
 // Reads what a stamp prints, such as "((1, 0), 2)". The result replaces the stamp that was printed,
 // which mustn't have been used since, so the text may be used only once.
 pub fn Stamp.parse(text: Str, depth_limit: Size = default_depth_limit) -> Stamp fails ParseError {
+  claim if succeeds { result.depth() <= depth_limit }
+  claim never panics except ["deep recursion"]
+  claim terminates
+
   var input = notation.Reader.new(text, depth_limit)
   (share, tree) = input.stamp()
   input.finish()
@@ -555,6 +563,10 @@ pub fn Stamp.parse(text: Str, depth_limit: Size = default_depth_limit) -> Stamp 
 
 // Reads what a report prints, such as "report ((1, 0), 2)", which `Stamp.parse` refuses.
 pub fn Report.parse(text: Str, depth_limit: Size = default_depth_limit) -> Report fails ParseError {
+  claim if succeeds { result.depth() <= depth_limit }
+  claim never panics except ["deep recursion"]
+  claim terminates
+
   var input = notation.Reader.new(text, depth_limit)
   input.report_word()
   (share, tree) = input.stamp()

@@ -56,6 +56,14 @@ pub fn Reader.stamp(edit self) -> (Share, Counts) fails ParseError {
 // allow(deep-input): max_levels bounds it.
 fn Reader.share(edit self, depth: Int = 0) -> Share fails ParseError {
   decreases @depth_limit - depth
+  proved require depth <= @depth_limit
+
+  claim if succeeds {
+    result.is_simplest() and depth + result.depth() <= @depth_limit
+  }
+
+  claim @depth_limit == old @depth_limit and @bytes == old @bytes
+  claim terminates
 
   if not @opens_level(depth) {
     is_owned = @is_at('1')
@@ -73,6 +81,14 @@ fn Reader.share(edit self, depth: Int = 0) -> Share fails ParseError {
 // allow(deep-input): max_levels bounds it.
 pub fn Reader.counts(edit self, base: Count = 0, depth: Int = 0) -> Counts fails ParseError {
   decreases @depth_limit - depth
+  proved require depth <= @depth_limit
+
+  claim if succeeds {
+    result.is_simplest() and depth + result.depth() <= @depth_limit
+  }
+
+  claim @depth_limit == old @depth_limit and @bytes == old @bytes
+  claim terminates
 
   if not @opens_level(depth) { return :flat(@count_above(base)) }
   common = @count_above(base)
