@@ -133,6 +133,8 @@ pub fn Counts.is_at_most_in(self, other: Counts, share: Share) -> Bool {
 // Writes the paper's notation, such as "(2, 1, 0)" for a 3 beside a 2. `base` is the parent's
 // lowest.
 pub fn Counts.print_to(self, edit out: Text, base: Count = 0) {
+  claim out.bytes == (old out).bytes + @printed(base)
+
   match self {
     :flat(count) => out.add("{count - base}")
     :split(lowest, left, right) => {
@@ -143,6 +145,12 @@ pub fn Counts.print_to(self, edit out: Text, base: Count = 0) {
       out.add(")")
     }
   }
+}
+
+pub spec fn Counts.printed(self, base: Int) -> [u8] {
+  number = signed_decimal(@lowest() - base)
+  :split(lowest, left, right) = self else return number
+  "(" + number + ", " + left.printed(lowest) + ", " + right.printed(lowest) + ")"
 }
 
 // A point where a's count is higher than b's, if there is one.

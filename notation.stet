@@ -35,16 +35,46 @@ pub ParseError is Shown {
 // written in its simplest form is simplified, since comparisons rely on that form.
 pub type Reader { bytes: [u8], position: Size, depth_limit: Levels } where position <= bytes.size
 
+// Where the next piece starts.
+spec fn Reader.start(self) -> Int { @bytes.skip(@position, blanks) }
+
+spec fn Reader.has_next(self, piece: [u8]) -> Bool { appears_at(@bytes, piece, @start()) }
+
+// A digit after the piece would belong to a number that it ends with.
+spec fn Reader.has_next_whole(self, piece: [u8]) -> Bool {
+  @has_next(piece) and @bytes.get(@start() + piece.size) is not some('0'..='9')
+}
+
+spec fn printed_stamp(share: Share, tree: Counts) -> [u8] {
+  "(" + share.printed() + ", " + tree.printed(0) + ")"
+}
+
 pub fn Reader.new(text: Str, depth_limit: Size) -> Reader {
   Reader { bytes: text.bytes, position: 0, depth_limit: min(depth_limit, max_levels) }
 }
 
 pub fn Reader.report_word(edit self) fails ParseError {
+  claim succeeds == (old self).has_next("report")
+  claim if succeeds { @position == (old self).start() + "report".size }
+
   @skip_blanks()
   for letter in "report".bytes { @character(letter) }
 }
 
 pub fn Reader.stamp(edit self) -> (Share, Counts) fails ParseError {
+  claim every share: Share {
+    every tree: Counts {
+      if (old self).has_next(printed_stamp(share, tree))
+          and share.is_simplest()
+          and tree.is_simplest()
+          and max(share.depth(), tree.depth()) <= @depth_limit {
+        succeeds
+          and result == (share, tree)
+          and @position == (old self).start() + printed_stamp(share, tree).size
+      }
+    }
+  }
+
   @mark('(')
   share = @share()
   @mark(',')
@@ -64,6 +94,13 @@ fn Reader.share(edit self, depth: Int = 0) -> Share fails ParseError {
 
   claim @depth_limit == old @depth_limit and @bytes == old @bytes
   claim terminates
+  claim every share: Share {
+    if (old self).has_next(share.printed())
+        and share.is_simplest()
+        and depth + share.depth() <= @depth_limit {
+      succeeds and result == share and @position == (old self).start() + share.printed().size
+    }
+  }
 
   if not @opens_level(depth) {
     is_owned = @is_at('1')
@@ -89,6 +126,14 @@ pub fn Reader.counts(edit self, base: Count = 0, depth: Int = 0) -> Counts fails
 
   claim @depth_limit == old @depth_limit and @bytes == old @bytes
   claim terminates
+  claim every tree: Counts {
+    if (old self).has_next_whole(tree.printed(base))
+        and tree.is_simplest()
+        and base <= tree.lowest()
+        and depth + tree.depth() <= @depth_limit {
+      succeeds and result == tree and @position == (old self).start() + tree.printed(base).size
+    }
+  }
 
   if not @opens_level(depth) { return :flat(@count_above(base)) }
   common = @count_above(base)
@@ -115,6 +160,14 @@ fn Reader.opens_level(edit self, depth: Int) -> Bool fails ParseError {
 }
 
 fn Reader.count_above(edit self, base: Count) -> Count fails ParseError {
+  claim every count: Count {
+    if count >= base and (old self).has_next_whole(decimal(count - base)) {
+      succeeds and result == count and @position == (old self).start() + decimal(count - base).size
+    }
+  } by {
+    number_reads_back_at(@bytes, (old self).start(), count - base)
+  }
+
   @skip_blanks()
 
   // A zero is a whole number, so a digit after it is left for the caller to refuse.

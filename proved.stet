@@ -134,6 +134,25 @@ pub proof fn nothing_else_is_read_as_a_report(stamp: Stamp, version: Version, de
   version_reads_back(version)
 }
 
+// What's printed reads back with any limit that it fits, as everything does `max_levels`.
+pub proof fn version_text_reads_back(version: Version, depth_limit: Size) {
+  require version.depth() <= depth_limit or depth_limit >= max_levels
+
+  claim Version.parse("{version}", depth_limit) == version
+}
+
+pub proof fn stamp_text_reads_back(stamp: Stamp, depth_limit: Size) {
+  require stamp.depth() <= depth_limit or depth_limit >= max_levels
+
+  claim identical(Stamp.parse("{stamp}", depth_limit), stamp)
+}
+
+pub proof fn report_text_reads_back(report: Report, depth_limit: Size) {
+  require report.depth() <= depth_limit or depth_limit >= max_levels
+
+  claim Report.parse("{report}", depth_limit) == report
+}
+
 // The order of the reports makes no difference, and nor does how often each is in the list.
 pub fn order_of_reports_is_ignored(
   edit a: Stamp,
@@ -182,6 +201,22 @@ pub proof fn default_stamp_reader_is_safe(bytes: [u8], stamp: Stamp) {
 pub proof fn default_report_reader_is_safe(bytes: [u8], report: Report) {
   claim if Report.decode(bytes) returns decoded { decoded.depth() <= safe_levels }
   claim if report.depth() <= safe_levels { Report.decode(report.encode()) == report }
+}
+
+pub proof fn default_text_readers_are_safe(text: Str) {
+  claim if Version.parse(text) returns version { version.depth() <= safe_levels }
+  claim if Stamp.parse(text) returns stamp { stamp.depth() <= safe_levels }
+  claim if Report.parse(text) returns report { report.depth() <= safe_levels }
+}
+
+pub proof fn default_text_reads_back(version: Version, stamp: Stamp, report: Report) {
+  claim if version.depth() <= safe_levels { Version.parse("{version}") == version }
+  claim if stamp.depth() <= safe_levels { identical(Stamp.parse("{stamp}"), stamp) }
+  claim if report.depth() <= safe_levels { Report.parse("{report}") == report }
+
+  if version.depth() <= safe_levels { version_text_reads_back(version, safe_levels) }
+  if stamp.depth() <= safe_levels { stamp_text_reads_back(stamp, safe_levels) }
+  if report.depth() <= safe_levels { report_text_reads_back(report, safe_levels) }
 }
 
 // Only a fork makes anything deeper than what it was given, and it stops at the same depth.
@@ -326,6 +361,26 @@ pub fn World.send(edit self, k: Size) {
   @kept.push(Snapshot { version, seen: @kept[k].seen })
 }
 
+// The same two, with text in place of bytes.
+pub fn World.restart_from_text(edit self, i: Size) {
+  require i < @replicas.size
+
+  claim succeeds
+
+  proof stamp_text_reads_back(@replicas[i].stamp, @depth_limit)
+  @replicas[i].stamp = Stamp.parse("{@replicas[i].stamp}", @depth_limit)
+}
+
+pub fn World.send_as_text(edit self, k: Size) {
+  require k < @kept.size
+
+  claim succeeds
+
+  proof version_text_reads_back(@kept[k].version, @depth_limit)
+  version = Version.parse("{@kept[k].version}", @depth_limit)
+  @kept.push(Snapshot { version, seen: @kept[k].seen })
+}
+
 // A copy is lost without being joined.
 pub fn World.discard(edit self, i: Size) {
   require i < @replicas.size
@@ -353,6 +408,16 @@ pub fn World.report(edit self, i: Size) {
   claim succeeds
 
   report = Report.decode(@replicas[i].stamp.report().encode(), @depth_limit)
+  @replicas[i].answers.push(Answer { report, seen: @replicas[i].seen })
+}
+
+pub fn World.report_as_text(edit self, i: Size) {
+  require i < @replicas.size
+
+  claim succeeds
+
+  proof report_text_reads_back(@replicas[i].stamp.report(), @depth_limit)
+  report = Report.parse("{@replicas[i].stamp.report()}", @depth_limit)
   @replicas[i].answers.push(Answer { report, seen: @replicas[i].seen })
 }
 

@@ -150,6 +150,8 @@ pub fn Share.complement(self) -> Share {
 
 // Writes the paper's notation, such as "(1, (0, 1))".
 pub fn Share.print_to(self, edit out: Text) {
+  claim out.bytes == (old out).bytes + @printed()
+
   match self {
     :nothing => out.add("0")
     :whole => out.add("1")
@@ -160,6 +162,14 @@ pub fn Share.print_to(self, edit out: Text) {
       right.print_to(edit out)
       out.add(")")
     }
+  }
+}
+
+pub spec fn Share.printed(self) -> [u8] {
+  match self {
+    :nothing => "0"
+    :whole => "1"
+    :split(left, right) => "(" + left.printed() + ", " + right.printed() + ")"
   }
 }
 
