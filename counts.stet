@@ -148,6 +148,8 @@ pub fn Counts.print_to(self, edit out: Text, base: Count = 0) {
 }
 
 pub spec fn Counts.printed(self, base: Int) -> [u8] {
+  claim if base <= @lowest() { result.first() is some('(' | '0'..='9') }
+
   number = signed_decimal(@lowest() - base)
   :split(lowest, left, right) = self else return number
   "(" + number + ", " + left.printed(lowest) + ", " + right.printed(lowest) + ")"

@@ -12,7 +12,7 @@ part proofs/itc
 import ./counts { Counts }
 import ./encoding
 import ./events
-import ./notation
+import ./notation { has_report_word, spare_commas }
 import ./points
 import ./shares { Share }
 import ./streams
@@ -539,6 +539,10 @@ pub type ParseProblem = notation.ParseProblem
 pub fn Version.parse(text: Str, depth_limit: Size = default_depth_limit) -> Version
     fails ParseError {
   claim if succeeds { result.depth() <= depth_limit }
+  claim if succeeds {
+    not has_report_word(text) and spare_commas(text, text.size) == 0
+  }
+
   claim never panics except ["deep recursion"]
   claim terminates
 
@@ -552,6 +556,10 @@ pub fn Version.parse(text: Str, depth_limit: Size = default_depth_limit) -> Vers
 // which mustn't have been used since, so the text may be used only once.
 pub fn Stamp.parse(text: Str, depth_limit: Size = default_depth_limit) -> Stamp fails ParseError {
   claim if succeeds { result.depth() <= depth_limit }
+  claim if succeeds {
+    not has_report_word(text) and spare_commas(text, text.size) < 0
+  }
+
   claim never panics except ["deep recursion"]
   claim terminates
 
@@ -564,6 +572,7 @@ pub fn Stamp.parse(text: Str, depth_limit: Size = default_depth_limit) -> Stamp 
 // Reads what a report prints, such as "report ((1, 0), 2)", which `Stamp.parse` refuses.
 pub fn Report.parse(text: Str, depth_limit: Size = default_depth_limit) -> Report fails ParseError {
   claim if succeeds { result.depth() <= depth_limit }
+  claim if succeeds { has_report_word(text) }
   claim never panics except ["deep recursion"]
   claim terminates
 

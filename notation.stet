@@ -35,20 +35,6 @@ pub ParseError is Shown {
 // written in its simplest form is simplified, since comparisons rely on that form.
 pub type Reader { bytes: [u8], position: Size, depth_limit: Levels } where position <= bytes.size
 
-// Where the next piece starts.
-spec fn Reader.start(self) -> Int { @bytes.skip(@position, blanks) }
-
-spec fn Reader.has_next(self, piece: [u8]) -> Bool { appears_at(@bytes, piece, @start()) }
-
-// A digit after the piece would belong to a number that it ends with.
-spec fn Reader.has_next_whole(self, piece: [u8]) -> Bool {
-  @has_next(piece) and @bytes.get(@start() + piece.size) is not some('0'..='9')
-}
-
-spec fn printed_stamp(share: Share, tree: Counts) -> [u8] {
-  "(" + share.printed() + ", " + tree.printed(0) + ")"
-}
-
 pub fn Reader.new(text: Str, depth_limit: Size) -> Reader {
   Reader { bytes: text.bytes, position: 0, depth_limit: min(depth_limit, max_levels) }
 }
@@ -62,6 +48,7 @@ pub fn Reader.report_word(edit self) fails ParseError {
 }
 
 pub fn Reader.stamp(edit self) -> (Share, Counts) fails ParseError {
+  claim if succeeds { @spare_commas() < (old self).spare_commas() }
   claim every share: Share {
     every tree: Counts {
       if (old self).has_next(printed_stamp(share, tree))
@@ -94,6 +81,7 @@ fn Reader.share(edit self, depth: Int = 0) -> Share fails ParseError {
 
   claim @depth_limit == old @depth_limit and @bytes == old @bytes
   claim terminates
+  claim if succeeds { @spare_commas() <= (old self).spare_commas() }
   claim every share: Share {
     if (old self).has_next(share.printed())
         and share.is_simplest()
@@ -126,6 +114,8 @@ pub fn Reader.counts(edit self, base: Count = 0, depth: Int = 0) -> Counts fails
 
   claim @depth_limit == old @depth_limit and @bytes == old @bytes
   claim terminates
+  claim if succeeds { @spare_commas() == (old self).spare_commas() }
+  claim if (old self).has_next("report") { fails }
   claim every tree: Counts {
     if (old self).has_next_whole(tree.printed(base))
         and tree.is_simplest()
@@ -160,6 +150,7 @@ fn Reader.opens_level(edit self, depth: Int) -> Bool fails ParseError {
 }
 
 fn Reader.count_above(edit self, base: Count) -> Count fails ParseError {
+  claim @spare_commas() == (old self).spare_commas()
   claim every count: Count {
     if count >= base and (old self).has_next_whole(decimal(count - base)) {
       succeeds and result == count and @position == (old self).start() + decimal(count - base).size
@@ -175,6 +166,7 @@ fn Reader.count_above(edit self, base: Count) -> Count fails ParseError {
   if end == @position { fail @error(:malformed) }
   number = @bytes[@position..end].parse_digits_max(10, Int.max_value() - base)
     else fail @error(:count_too_large)
+  proof only_marks_are_counted(@bytes, @position, end)
   @position = end
   base + number
 }
@@ -190,10 +182,56 @@ fn Reader.character(edit self, wanted: u8) fails ParseError {
   @position += 1
 }
 
-fn Reader.skip_blanks(edit self) { @position = @bytes.skip(@position, blanks) }
+fn Reader.skip_blanks(edit self) {
+  claim @spare_commas() == (old self).spare_commas()
+
+  proof only_marks_are_counted(@bytes, @position, @start())
+  @position = @bytes.skip(@position, blanks)
+}
 
 fn Reader.is_at(self, wanted: u8) -> Bool { @bytes.get(@position) == wanted }
 
 fn Reader.error(self, problem: ParseProblem) -> ParseError {
   ParseError { problem, position: @position }
+}
+
+// ## The terms that the claims use
+
+// Where the next piece starts.
+spec fn Reader.start(self) -> Int { @bytes.skip(@position, blanks) }
+
+spec fn Reader.has_next(self, piece: [u8]) -> Bool { appears_at(@bytes, piece, @start()) }
+
+// A digit after the piece would belong to a number that it ends with.
+spec fn Reader.has_next_whole(self, piece: [u8]) -> Bool {
+  @has_next(piece) and @bytes.get(@start() + piece.size) is not some('0'..='9')
+}
+
+spec fn printed_stamp(share: Share, tree: Counts) -> [u8] {
+  "(" + share.printed() + ", " + tree.printed(0) + ")"
+}
+
+// How many commas come before `end`, less two for each opening bracket. That's 0 for a version, and
+// below 0 for a stamp, whose outer brackets have just one.
+pub spec fn spare_commas(bytes: [u8], end: Int) -> Int {
+  decreases end
+
+  last = bytes.get(end - 1) else return 0
+  spare_commas(bytes, end - 1) + Int(last == ',') - 2 * Int(last == '(')
+}
+
+spec fn Reader.spare_commas(self) -> Int { spare_commas(@bytes, @position) }
+
+pub spec fn has_report_word(bytes: [u8]) -> Bool {
+  appears_at(bytes, "report", bytes.skip(0, blanks))
+}
+
+proof fn only_marks_are_counted(bytes: [u8], from: Int, to: Int) {
+  require 0 <= from <= to <= bytes.size
+  require every i in from..to { bytes[i] != ',' and bytes[i] != '(' }
+  decreases to
+
+  claim spare_commas(bytes, to) == spare_commas(bytes, from)
+
+  if from < to { only_marks_are_counted(bytes, from, to - 1) }
 }

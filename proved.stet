@@ -153,6 +153,17 @@ pub proof fn report_text_reads_back(report: Report, depth_limit: Size) {
   claim Report.parse("{report}", depth_limit) == report
 }
 
+// This is about any text, printed or typed, and each reader may have its own limit.
+pub proof fn no_text_is_two_kinds(text: Str, a_limit: Size, b_limit: Size) {
+  claim not (Stamp.parse(text, a_limit) returns _ and Version.parse(text, b_limit) returns _)
+  claim not (Report.parse(text, a_limit) returns _ and Version.parse(text, b_limit) returns _)
+  claim not (Report.parse(text, a_limit) returns _ and Stamp.parse(text, b_limit) returns _)
+}
+
+pub proof fn logging_a_report_makes_no_owner(report: Report, depth_limit: Size) {
+  claim not (Stamp.parse("{report}", depth_limit) returns _)
+}
+
 // The order of the reports makes no difference, and nor does how often each is in the list.
 pub fn order_of_reports_is_ignored(
   edit a: Stamp,

@@ -166,6 +166,8 @@ pub fn Share.print_to(self, edit out: Text) {
 }
 
 pub spec fn Share.printed(self) -> [u8] {
+  claim result.first() is some('(' | '0' | '1')
+
   match self {
     :nothing => "0"
     :whole => "1"
