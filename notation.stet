@@ -7,6 +7,8 @@
 //
 // A number has no sign or leading zero. Blanks may come before or after any piece.
 
+part proofs/notation
+
 import ./counts { Count, Counts }
 import ./encoding { Levels, max_levels }
 import ./shares { Share }
@@ -88,6 +90,9 @@ fn Reader.share(edit self, depth: Int = 0) -> Share fails ParseError {
         and depth + share.depth() <= @depth_limit {
       succeeds and result == share and @position == (old self).start() + share.printed().size
     }
+  } by {
+    // Without this, the proof takes a long search.
+    find_pieces_of_share(@bytes, share, (old self).start())
   }
 
   if not @opens_level(depth) {
@@ -123,6 +128,9 @@ pub fn Reader.counts(edit self, base: Count = 0, depth: Int = 0) -> Counts fails
         and depth + tree.depth() <= @depth_limit {
       succeeds and result == tree and @position == (old self).start() + tree.printed(base).size
     }
+  } by {
+    // Without this, the proof takes a long search.
+    find_pieces_of_counts(@bytes, tree, base, (old self).start())
   }
 
   if not @opens_level(depth) { return :flat(@count_above(base)) }
@@ -224,14 +232,4 @@ spec fn Reader.spare_commas(self) -> Int { spare_commas(@bytes, @position) }
 
 pub spec fn has_report_word(bytes: [u8]) -> Bool {
   appears_at(bytes, "report", bytes.skip(0, blanks))
-}
-
-proof fn only_marks_are_counted(bytes: [u8], from: Int, to: Int) {
-  require 0 <= from <= to <= bytes.size
-  require every i in from..to { bytes[i] != ',' and bytes[i] != '(' }
-  decreases to
-
-  claim spare_commas(bytes, to) == spare_commas(bytes, from)
-
-  if from < to { only_marks_are_counted(bytes, from, to - 1) }
 }
