@@ -42,6 +42,48 @@ A `Stamp` belongs to one copy. It owns part of an interval, and has a `version`,
 | `Version.empty()`, `a.merged(b)` | Return the version with no events, and the one with the events of both. |
 | `x.encode()`, `Stamp.decode(bytes)`, `Version.decode(bytes)`, `Report.decode(bytes)` | Write and read bytes. Reading fails with a `DecodeError`. |
 | `"{x}"` | Prints the notation of the paper *Interval Tree Clocks* (Almeida, Baquero and Fonte, 2008). A report prints as `report ` and then its stamp. |
+| `Stamp.parse(text)`, `Version.parse(text)`, `Report.parse(text)` | Read that notation, or fail with a `ParseError`. |
+
+## Reading text
+`parse` reads what was printed to a log or a database column, or typed into a test:
+
+```stet
+import clocks/itc { Report, Stamp, Version }
+
+fn main() {
+  stored = Version.parse("(0, 1, 0)")
+  var stamp = Stamp.parse("((1,0), (0,1,0))")
+  stamp.event()
+  Console.print("{stamp.version.compare(stored)}")  // after
+
+  logged = "{stamp.report()}"
+  Console.print(logged)  // report ((1, 0), (0, 2, 0))
+  Console.print("{Report.parse(logged).version}")  // (0, 2, 0)
+
+  _ = Version.parse("(1, 0)") catch error {
+    Console.print("{error.position}")  // 5
+    Console.print("{error}")  // the text is malformed at position 5
+  }
+}
+```
+
+**A stamp's text, like its bytes, replaces the stamp and may be used only once.** If you read a stamp from a log while its copy carries on, its part has two owners. So give logs reports instead, whose text never makes an owner.
+
+- Ownership is `0`, `1` or `(left, right)`.
+- A version is a number, or `(number, left, right)`, where the number is added to every count in both halves.
+- A stamp is `(ownership, version)`, and a report is `report` and then a stamp.
+- A number is made of the digits 0 to 9, with no sign or leading zero.
+- Spaces, tabs, carriage returns and line feeds are optional at either end and between the pieces.
+
+Text that's in its simplest form prints again as it was written, apart from spacing. Any other is simplified, so the stamp `((1, 1), (0, 2, 3))` prints as `(1, (2, 0, 1))`.
+
+Reading fails at the first problem from the left. The error's `position` counts characters from 0:
+
+| Its `problem` | Its `position` |
+|-|-|
+| `malformed` | The first character that can't come next, or the text's length if it ends too soon. |
+| `count_too_large` | The first digit of a number that takes a count past 9223372036854775807. |
+| `too_deep(limit)` | The bracket that opens a level past the `depth_limit`. As for `decode`, that's 1,000 unless you pass another. |
 
 ## Writing off lost copies
 When a copy is lost, so is what it owned, and the other stamps grow. A roll call takes it back: each survivor sends a report, and one of them reclaims whatever nobody reported.
@@ -114,20 +156,21 @@ fn main() {
 
 ## What's up to you
 - **Use one seed** for each thing that's copied. Comparing stamps from different seeds means nothing.
-- **Use a stamp's bytes once.** A decoded stamp replaces the one that was encoded. If you decode it twice, or restore a save from before a fork, a join or an event that others have heard of, two events can get the same version. So save a stamp before you send out its version or a fork of it.
+- **Use a stamp's bytes or its text once.** A stamp that's read replaces the one that was encoded or printed. If you read it twice, even once from each, or restore a save from before a fork, a join or an event that others have heard of, two events can get the same version. So save a stamp before you send out its version or a fork of it.
 - **Only take in bytes that you trust, and keep track of which kind they are.** They have no checksum, and a version's bytes may decode as a stamp that owns everything, or a stamp's as a version. Only a report's are never taken for another kind. Observing a false version, or reclaiming with a false report, can't be undone.
 - **Limit the size of the bytes that you take in.** `decode` limits only their depth, and a tree takes far more memory than its bytes. In JavaScript, 20 MB can use up Node's heap.
+- **Take the same care with text.** It's never taken for another kind, but it has no checksum either, and `parse` doesn't limit its size.
 - **If a copy is restored from an old save, drop its stamp, and take a new fork from a healthy copy.** The fork has that copy's history, so take its data too, and record any edits that you keep as a new event.
 - **Don't count on `ImpossibleHistory` to find every mistake.** It points to an old save, another seed or damaged bytes, but a stamp can only check the part that it owns. It can miss an old save, such as one that has since recorded as many events as it forgot, and it accepts a version that's false only in other copies' parts. A copy that takes in such a version passes it on, and may then be refused by those parts' owners. So the stamp that refuses may be the healthy one. `compare` and `merged` take any versions.
 - **Join a copy's stamp back when you discard the copy.** Comparisons stay right if you don't, but its share is lost, and the other stamps can't simplify there until a roll call.
 - **Join a copy into its parent or its own fork where you can.** Each fork can add a level, which only goes when its two halves are in one stamp again. If each worker forks its successor and is then joined into a server, the stamps grow with every worker, though only two are left. Fork the successor from the server instead.
-- **Don't fork one stamp without end.** A fork that would make a stamp deeper than its `depth_limit` fails with `ForkLimit`, and `decode` refuses a deeper tree. That limit is 1,000 on every target, unless you pass another, up to `max_levels`, which is 10,000. So a hub's 1,001st `fork` needs a limit passed, and so does opening a save that's deeper than 1,000 levels, even one from an earlier release. Have every copy pass the same limit to `fork`, `fork_many` and each `decode`, or one may write bytes that another refuses.
+- **Don't fork one stamp without end.** A fork that would make a stamp deeper than its `depth_limit` fails with `ForkLimit`, and `decode` and `parse` refuse a deeper tree. That limit is 1,000 on every target, unless you pass another, up to `max_levels`, which is 10,000. So a hub's 1,001st `fork` needs a limit passed, and so does opening a save that's deeper than 1,000 levels, even one from an earlier release. Have every copy pass the same limit to `fork`, `fork_many`, and each `decode` and `parse`, or one may write what another refuses.
 - **Only raise `depth_limit` in a native Stet program,** where any limit is safe. The calls recurse, and more than 1,000 levels may not fit on the stack in JavaScript, in Wasm or in a library that another language calls. There, with a limit of 10,000, about 1 KB of bad bytes can make `decode` panic. A browser may need a limit below the default.
 
 Calls take time in proportion to the trees' sizes, at most. A seed is 1 byte, and each of 1,000 stamps from `fork_many` is at most 4. Among 16 copies, after 100,000 random forks, events and joins, the largest stamp was 165 bytes. That depends on who joins whom: 10,000 of those successive workers leave the server with 15 KB. When 10,000 copies came and went among four, with a tenth lost and a roll call after every 100th, no stamp passed 114 bytes in five runs. Reclaiming with 50,000 small reports took 0.3 seconds.
 
 ## What's proved
-- Start from one seed, and make any sequence of forks (one or many at a time), events, joins, observations, merges and sound roll calls. Along the way, copies may be lost, versions and reports sent as bytes, and stamps replaced by what their bytes decode to. Then two stamps, or two versions, compare exactly as the sets of events that they've seen do (proved.stet). That leaves out the versions that a sound roll call says never to use again.
+- Start from one seed, and make any sequence of forks (one or many at a time), events, joins, observations, merges and sound roll calls. Along the way, copies may be lost, versions and reports sent as bytes or text, and stamps replaced by what's read from their bytes or text. Then two stamps, or two versions, compare exactly as the sets of events that they've seen do (proved.stet). That leaves out the versions that a sound roll call says never to use again.
 - No two of those stamps overlap, and none is ever refused a `join` or an `observe`, however late or often a version arrives. Only a lost copy loses ownership, so if none was lost since the last roll call, a stamp that all the others were joined into owns everything.
 - A sound roll call is never refused, and afterward every part of the interval has exactly one owner among the survivors.
 - `fork` and `fork_many` divide a stamp's ownership without losing or sharing any, and if it owned something, all the stamps do. A join hands all of it over.
@@ -140,22 +183,25 @@ Calls take time in proportion to the trees' sizes, at most. A seed is 1 byte, an
 - Observing, joining or reclaiming never changes a count in the part that a stamp already owned, whatever it's given.
 - A refused `fork`, `fork_many`, `observe`, `join`, `reclaim` or `event` changes nothing.
 - An event raises a count that its stamp owns, lowers none, and changes no others. No other such change leaves a tree with fewer nodes. It fails only if the stamp owns nothing, or all its counts are at 2^63 - 1.
-- Every stamp, version and report is in its simplest form and within `max_levels`, even a decoded one. Two versions compare as equal exactly when they're `==`.
+- Every stamp, version and report is in its simplest form and within `max_levels`, even one that's read from bytes or text. Two versions compare as equal exactly when they're `==`.
 - With a `depth_limit` of `max_levels`, the bytes of every stamp, version and report are accepted, and decode to the same value.
 - A report takes one byte more than its stamp. With any limit, the readers of stamps and versions refuse its bytes, and its reader refuses theirs.
 - If the copies of one seed all pass the same limit, none of their stamps, versions or reports gets deeper than that, so their bytes are still accepted. Decoding never returns a deeper one. If they pass none, that holds with a limit of 1,000.
-- Whatever bytes and `depth_limit` it's given, decoding ends, and can only panic by running out of stack or memory.
+- Whatever bytes and `depth_limit` it's given, decoding ends, and can only panic by running out of stack or memory. The same goes for parsing any text.
+- What a stamp, version or report prints is accepted, and reads back as the same value, if it's no deeper than the `depth_limit`. With `max_levels`, that's every one. Parsing never returns a deeper one. If you pass no limit, that holds with a limit of 1,000.
+- No text is accepted as two kinds, whatever limits are passed, and what a report prints is never accepted as a stamp.
 
 ### Where the proofs stop
 - They don't cover running out of stack or memory, and they assume the claims of Stet's own libraries.
-- The proof about the true history assumes one seed, that every roll call is sound, and that a stamp's bytes are used once, in place of a stamp that hasn't changed since. Nothing checks that for you, except for the mistakes that `Overlap` and `ImpossibleHistory` catch.
-- The round trip is about the bytes that `encode` wrote. There's no checksum, so damaged bytes may decode as another value.
+- The proof about the true history assumes one seed, that every roll call is sound, and that a stamp's bytes or text are used once, in place of a stamp that hasn't changed since. Nothing checks that for you, except for the mistakes that `Overlap` and `ImpossibleHistory` catch.
+- The round trips are about the bytes that `encode` wrote, and the text exactly as it was printed. There's no checksum, so damaged bytes or text may be read as another value.
 
 ## What's only tested
-- 10,000 levels fit on a native program's stack, and 100,000 copies at once work (test/large.stet). The decoder gives up at that depth, however high a `depth_limit` you pass.
+- 10,000 levels fit on a native program's stack, and 100,000 copies at once work (test/large.stet). The readers give up at that depth, however high a `depth_limit` you pass.
 - Roll calls keep those four copies' stamps within 300 bytes, and reclaiming with 50,000 reports takes under 10 seconds (test/large.stet).
-- The default of 1,000 levels fits in JavaScript and in Wasm under Node, and deeper bytes are refused there without a crash (test/small_stack.sh). No browser was tried.
+- The default of 1,000 levels fits in JavaScript and in Wasm under Node, and deeper bytes and text are refused there without a crash (test/small_stack.sh). No browser was tried.
 - Bytes that are cut short, have data left over or hold too large a count are refused, each with its own error, which is the same for a report as for a stamp. Bytes that aren't in the simplest form keep their meaning when they're simplified.
+- Typed text is read however it's spaced, and keeps its meaning when it's simplified (tests/paper.tests). Other text is refused, with the right problem and position (tests/grammar.tests).
 - The bytes, the printed text, the part that a fork keeps and the choice among equally small trees match a plain copy of the paper's equations (tests/paper.tests). No other implementation was at hand to compare with.
 - `fork_many` of a seed leaves no stamp with more than twice another's share. The shares aren't always equal: `fork_many(2)` leaves a quarter, a half and a quarter.
 - The compiler refuses to duplicate a Stamp, to change its parts or a Report's from outside, or to have a Report record, fork or be joined (test/misuse.sh).

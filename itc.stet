@@ -103,7 +103,7 @@ fn stamp_text(share: Share, version: Version) -> Text {
   "({owned}, {version})"
 }
 
-// Two stamps own some point, or reports say so. They came from different seeds, a stamp was decoded
+// Two stamps own some point, or reports say so. They came from different seeds, a stamp was read
 // twice or used after it was written off, or ownership moved during a roll call.
 pub data Overlap {}
 
