@@ -1,0 +1,43 @@
+# Reviews
+
+## 2027-01-08, at cc2a2ea
+**No bug found.**
+
+### What was tried
+All of it was through a separate program that imports the package.
+- 200,000 texts, typed, damaged or of the wrong kind, against a new model of the grammar. They had
+  odd blanks, other scripts' digits, counts near 2^53, 2^63 and 2^64, and low depth limits. Every
+  value, problem and position matched.
+- 60,000 pairs of stamps with many ties, some at the largest count, through `observe`, `join`,
+  `reclaim`, `compare` and `event`, against plain cells. These, the texts and 50,000 random byte
+  strings gave the same answers from Python, JavaScript and Wasm.
+- 10,000 levels natively, in `main`, in tasks and on other cores, in optimized and development
+  builds. 1,000 levels in a fresh Node process, as JavaScript and as Wasm.
+- A version of 17 MB of text, 10 MB of blanks or digits, and a million open brackets. None took
+  over half a second.
+- Nine ways to duplicate a stamp, join it to itself or change its parts. The compiler refused each.
+
+### For the owner to decide
+1. **Should README.md send reports to logs, when Stet's own log cuts them short?** `Log.line` puts
+   `"{stamp.report()}"` in quotes, and keeps only its first 1,000 bytes. `Report.parse` then refuses
+   it as malformed at 1000, once the quotes are off, and the rest is gone. After 1,000 random forks,
+   events and joins, 5 of 16 copies had a report that long, and all of 32 did. `Console.print`
+   keeps it whole. README.md now warns of it.
+2. **Is the word `report` enough to keep a log from making an owner?** With that word cut off, as by
+   a pattern that picks out the brackets, `report (1, 1)` reads as a stamp. It and the real stamp
+   each recorded an event, and they compared as equal. README.md now warns of it.
+3. **Should a report say which roll call it's for?** Logs now keep old ones. A copy logged
+   `report ((0, (1, 0)), 0)`, and then joined its fork back. Reclaiming with that line returned true,
+   and left `((1, (0, 1)), 0)` overlapping `((0, 1), 0)`. README.md's conditions rule this out, but
+   no error does. The same goes for leaving out a survivor, or using a version that was written off:
+   each made concurrent events compare as `after`.
+4. **NOTES.md's two open questions are as it says,** and both depart from the ticket's "any text of
+   that form is read, and prints again as it was written". `(0, 1, 1)` prints as `1`, and a stamp of
+   1,001 levels is refused unless a limit is passed.
+5. **Does "calls take time in proportion to the trees' sizes" have to hold for made-up reports?**
+   Take a stamp that owns nothing, whose 16,384 counts are 0 and 1,000,000 by turns. Reclaiming with
+   `report (0, 1)` up to `report (0, 16384)` took 12 s, and four times as long for each doubling. In
+   the reverse order it took 4 ms. No likely history was found that gives such reports.
+6. **Should the default depth fit on a small thread in another language?** Called from a Python
+   thread with 256 KiB of stack, `parse` panicked on 1,000 levels. With 512 KiB it didn't. README.md
+   warns such callers only about higher limits.
