@@ -170,31 +170,39 @@ fn main() {
 Calls take time in proportion to the trees' sizes, at most. A seed is 1 byte, and each of 1,000 stamps from `fork_many` is at most 4. Among 16 copies, after 100,000 random forks, events and joins, the largest stamp was 165 bytes. That depends on who joins whom: 10,000 of those successive workers leave the server with 15 KB. When 10,000 copies came and went among four, with a tenth lost and a roll call after every 100th, no stamp passed 114 bytes in five runs. Reclaiming with 50,000 small reports took 0.3 seconds.
 
 ## What's proved
-- Start from one seed, and make any sequence of forks (one or many at a time), events, joins, observations, merges and sound roll calls. Along the way, copies may be lost, versions and reports sent as bytes or text, and stamps replaced by what's read from their bytes or text. Then two stamps, or two versions, compare exactly as the sets of events that they've seen do (proved.stet). That leaves out the versions that a sound roll call says never to use again.
-- No two of those stamps overlap, and none is ever refused a `join` or an `observe`, however late or often a version arrives. Only a lost copy loses ownership, so if none was lost since the last roll call, a stamp that all the others were joined into owns everything.
+**Any true history.** Start from one seed, and make any sequence of forks (one or many at a time), events, joins, observations, merges and sound roll calls. Along the way, copies may be lost, versions and reports may be sent as bytes or text, and stamps may be saved and read back. Then (proved.stet):
+- Two stamps, or two versions, compare exactly as the sets of events that they've seen do.
+- No two stamps overlap, and none is ever refused a `join` or an `observe`, however late or often a version arrives.
+- Ownership only goes missing when a copy is lost. So if none was lost since the last roll call, a stamp that all the others were joined into owns everything.
 - A sound roll call is never refused, and afterward every part of the interval has exactly one owner among the survivors.
-- `fork` and `fork_many` divide a stamp's ownership without losing or sharing any, and if it owned something, all the stamps do. A join hands all of it over.
-- `fork` fails exactly when the stamp owns a single piece that's already as deep as the limit. `fork_many(n)` returns n stamps with the same history, and makes the ownership at most log2(n + 1) levels deeper, rounded up. It forks every stamp in turn, a round at a time, and fails exactly when one of those forks would. So it succeeds whenever there's room for that many levels.
+
+**Each call.**
+- `fork` and `fork_many` divide a stamp's ownership without losing or sharing any. If it owned something, it still does, and so does each fork. A join hands all of a stamp's ownership over.
+- `fork` fails exactly when the stamp owns a single piece that has already been halved as often as the `depth_limit` allows.
+- `fork_many(n)` returns n stamps with the same history. It forks every stamp in turn, a round at a time, and fails exactly when one of those forks would. It adds at most log2(n + 1) levels to the ownership, rounded up, and always succeeds if there's room for that many.
 - `observe` fails exactly when the version has a higher count than the stamp's somewhere in the part that the stamp owns. So a stamp that owns nothing may observe anything, and a new seed only the empty version.
-- A join fails with `Overlap` exactly when the stamps overlap, and with `ImpossibleHistory` exactly when they don't and either would refuse the other's version.
+- A join fails with `Overlap` exactly when the stamps overlap. Otherwise it fails with `ImpossibleHistory` exactly when either would refuse the other's version.
 - A report has just the ownership and the version that its stamp had.
-- After `reclaim`, a stamp owns exactly what it did and what no report does, and each count is the highest of its own and the reports'. It returns true exactly when it gained ownership. The reports' order makes no difference, and nor do repeats.
+- After `reclaim`, a stamp owns exactly what it owned before, plus whatever no report owns. Each count is the highest of its own and the reports'. It returns true exactly when it gained ownership. The reports' order makes no difference to the result, and nor do repeats.
 - `reclaim` fails with `Overlap` exactly when two reports, or a report and the stamp, overlap without owning the same part. Otherwise it fails with `ImpossibleHistory` exactly when the stamp, as it was, would refuse to observe some report's version.
 - Observing, joining or reclaiming never changes a count in the part that a stamp already owned, whatever it's given.
+- An event raises at least one count in the part that its stamp owns, lowers none, and changes none outside that part. It leaves the smallest tree that any such change could. It fails only if the stamp owns nothing, or every count that it owns is at 2^63 - 1.
 - A refused `fork`, `fork_many`, `observe`, `join`, `reclaim` or `event` changes nothing.
-- An event raises a count that its stamp owns, lowers none, and changes no others. No other such change leaves a tree with fewer nodes. It fails only if the stamp owns nothing, or all its counts are at 2^63 - 1.
 - Every stamp, version and report is in its simplest form and within `max_levels`, even one that's read from bytes or text. Two versions compare as equal exactly when they're `==`.
-- With a `depth_limit` of `max_levels`, the bytes of every stamp, version and report are accepted, and decode to the same value.
+
+**Bytes and text.**
+- With a `depth_limit` of `max_levels`, every stamp, version and report reads back as the same value, from its bytes or from what it prints.
+- If the copies of one seed all pass the same limit, nothing that they make gets deeper than that, so it all reads back with that limit too. If they pass none, the limit is 1,000.
+- What's printed reads back with any limit that it fits within. `decode` and `parse` never return a value that's deeper than their limit.
+- Whatever they're given, `decode` and `parse` end, and can only panic by running out of stack or memory.
 - A report takes one byte more than its stamp. With any limit, the readers of stamps and versions refuse its bytes, and its reader refuses theirs.
-- If the copies of one seed all pass the same limit, none of their stamps, versions or reports gets deeper than that, so their bytes are still accepted. Decoding never returns a deeper one. If they pass none, that holds with a limit of 1,000.
-- Whatever bytes and `depth_limit` it's given, decoding ends, and can only panic by running out of stack or memory. The same goes for parsing any text.
-- What a stamp, version or report prints is accepted, and reads back as the same value, if it's no deeper than the `depth_limit`. With `max_levels`, that's every one. Parsing never returns a deeper one. If you pass no limit, that holds with a limit of 1,000.
 - No text is accepted as two kinds, whatever limits are passed, and what a report prints is never accepted as a stamp.
 
 ### Where the proofs stop
-- They don't cover running out of stack or memory, and they assume the claims of Stet's own libraries.
-- The proof about the true history assumes one seed, that every roll call is sound, and that a stamp's bytes or text are used once, in place of a stamp that hasn't changed since. Nothing checks that for you, except for the mistakes that `Overlap` and `ImpossibleHistory` catch.
-- The round trips are about the bytes that `encode` wrote, and the text exactly as it was printed. There's no checksum, so damaged bytes or text may be read as another value.
+- They don't cover running out of stack or memory, or how long a call takes. They assume the claims of Stet's own libraries.
+- The proof about a true history assumes one seed, and that a stamp's bytes or text are used once, in place of a stamp that hasn't changed since. It also assumes that every roll call is sound, which includes never using a version that holds an event that was written off. Nothing checks these for you, except for the mistakes that `Overlap` and `ImpossibleHistory` catch.
+- Reading back is proved only for bytes and text that are exactly as they were written. There's no checksum, so damaged ones may be read as another value. A report's text that has lost the word `report` is a stamp's text, and makes a second owner.
+- A log may not keep text as it was written. Stet's `Log.line` puts it in quotes and cuts it off after 1,000 bytes, and `parse` refuses what's left. A report can be that long with only 16 copies.
 
 ## What's only tested
 - 10,000 levels fit on a native program's stack, and 100,000 copies at once work (test/large.stet). The readers give up at that depth, however high a `depth_limit` you pass.
