@@ -1,13 +1,5 @@
 # Notes
 
-## Open questions
-- **Should text that isn't in its simplest form be simplified, or refused?** The ticket has any text
-  print again as it was written, but `((1, 1), (0, 2, 2))` can't without breaking rule 5. It's read
-  and simplified, as bytes are, so it prints as `(1, 2)`.
-- **May text be refused for its depth?** The ticket has any text of the form read, but a deep one
-  would break rules 6 and 7. So `parse` takes the same `depth_limit` as `decode`, and a value that's
-  over 1,000 levels deep only reads back with a limit passed.
-
 ## Rules that must always hold
 1. A comparison says before, after, equal or concurrent exactly as the true history does.
 2. No part of the interval has two owners, and forking and joining lose none of it.
