@@ -126,3 +126,43 @@ test "when every stamp is lost, one that owns nothing carries on from a stored v
   stamp.event()
   expect "{stamp}" == "(1, 4)"
 }
+
+// The laptop, the phone, and the bytes of a fork of the phone that's on its way.
+fn laptop_phone_and_message() -> (Stamp, Stamp, List<u8>) {
+  var laptop = Stamp.seed()
+  var phone = laptop.fork()
+  message = phone.fork().encode()
+  expect "{laptop} {phone} {Stamp.decode(message)}"
+    == "((1, 0), 0) ((0, (1, 0)), 0) ((0, (0, 1)), 0)"
+  (laptop, phone, message)
+}
+
+fn read_and_join(edit stamp: Stamp, message: [u8]) {
+  var arrived = Stamp.decode(message)
+  stamp.join(edit arrived)
+}
+
+// The phone and a new fork of the laptop each record an event, and are then compared.
+fn order_of_new_events(edit phone: Stamp, edit laptop: Stamp) -> itc.Order {
+  var fork = laptop.fork()
+  phone.event()
+  fork.event()
+  phone.compare(fork)
+}
+
+test "a roll call leaves one owner of a stamp that's on its way" {
+  var (laptop, phone, message) = laptop_phone_and_message()
+  _ = laptop.reclaim([phone.report()])
+  read_and_join(edit phone, message)
+  expect order_of_new_events(edit phone, edit laptop) == :concurrent
+}
+
+test "a roll call leaves one owner of what a copy joined after it logged a report" {
+  var (laptop, phone, message) = laptop_phone_and_message()
+  logged = "{phone.report()}"
+  expect logged == "report ((0, (1, 0)), 0)"
+  read_and_join(edit phone, message)
+
+  _ = laptop.reclaim([Report.parse(logged)])
+  expect order_of_new_events(edit phone, edit laptop) == :concurrent
+}
