@@ -117,12 +117,16 @@ The package can't tell a lost copy from a silent one. A roll call is **sound** o
 | Condition | What breaking it costs |
 |-|-|
 | **Every survivor but the reclaimer reports, and only that one reclaims.** | A part gets two owners: the reclaimer, and the silent copy or the second reclaimer. Their events can get the same version, so a conflict may compare as before, after or equal, and an edit be overwritten. They can't be joined, and may refuse each other's versions. |
+| **A stamp that's saved or on its way, as bytes or text, is a copy too. Either it's read and reports, or it's written off and never read.** A running copy's own save counts as that copy. | The reclaimer takes its part, so whoever reads it later is a second owner, as above. |
+| **Every report is made for this roll call.** Don't take one from a log, or from an earlier roll call. | If its copy has gained ownership since, that part is in no report, and gets two owners. |
 | **No survivor forks or joins between the first report and the reclaim.** Events and observing may go on. | At best, `reclaim` fails with `Overlap`, and you start again with new reports. But if the part that moved is in no report, it gets two owners, as above. |
 | **A lost copy's stamp is never used again. Nor is any version that holds a lost copy's event that neither the reports nor the reclaimer had seen.** So observe stored versions first. | The stamp is a second owner. The version has counts that the reclaimer will use again for other events. The reclaimer refuses it with `ImpossibleHistory` until it has caught up, and then wrongly seems to have seen that event. |
 
+- A roll call doesn't find or mend a second owner that's there already. Two stamps from one save pass for one copy that reported twice.
+- A stamp that arrives during a roll call can be read and report, but isn't joined until after the reclaim. One that was sent before the reclaim and never reported has been written off, so drop it unread.
 - A lost copy's events include those of any copies that were joined into it.
 - The last condition covers a message that's still on its way, and a survivor's own version. So a survivor that hears of a lost copy's event after it has reported has to report again, before the reclaim.
-- If a copy that was written off turns up, drop its stamp and its version, and give it a new fork, as you would for an old save.
+- If a copy that was written off turns up, drop its stamp and its version, and give it a new fork, as you would for an old save. Nothing in a stamp shows that it was written off, so a device that may have missed a roll call has to ask before it carries on.
 - A copy whose report is in the list counts as a survivor. If it's lost after reporting, its part waits for the next roll call.
 
 ### When every stamp is lost
@@ -206,6 +210,7 @@ Calls take time in proportion to the trees' sizes, at most. A seed is 1 byte, an
 
 ## What's only tested
 - 10,000 levels fit on a native program's stack, and 100,000 copies at once work (test/large.stet). The readers give up at that depth, however high a `depth_limit` you pass.
+- Devices that keep to a roll call's conditions never give a part two owners, whatever stamps are on their way as bytes or text (tests/devices.tests).
 - Roll calls keep those four copies' stamps within 300 bytes, and reclaiming with 50,000 reports takes under 10 seconds (test/large.stet).
 - The default of 1,000 levels fits in JavaScript and in Wasm under Node, and deeper bytes and text are refused there without a crash (test/small_stack.sh). No browser was tried.
 - Bytes that are cut short, have data left over or hold too large a count are refused, each with its own error, which is the same for a report as for a stamp. Bytes that aren't in the simplest form keep their meaning when they're simplified.

@@ -15,7 +15,7 @@ data Snapshot { version: Version, seen: Set<Int> }
 data Answer { report: Report, seen: Set<Int> }
 
 // A device with no copy has a stamp that owns nothing.
-type Device { stamp: Stamp, seen: Set<Int> = Set(), logged: Answer? = none }
+type Device { stamp: Stamp, seen: Set<Int> = Set() }
 
 // `published` has every version that was sent out, and each may arrive late.
 type World {
@@ -33,7 +33,6 @@ type Action =
   | send_fork(Form)
   | leave(Form)
   | receive(u8)
-  | log
   | roll_call(u8)
 
 data Step { place: Place, action: Action }
@@ -90,7 +89,6 @@ fn World.apply(edit self, place: Place, action: Action) {
       device.stamp.join(edit arrived)
       device.seen.add_all(message.seen)
     }
-    :log => device.logged = device.answer()
     :roll_call(silent) => @roll_call(place, silent)
   }
 }
@@ -101,11 +99,15 @@ fn World.roll_call(edit self, reclaimer: Place, silent: u8) {
   var answers = List<Answer>()
   for place, edit device in @devices {
     if place == reclaimer { continue }
-    if is_picked(silent, place) {
-      device = Device.empty()
-    } else {
-      answers.push(device.logged else device.answer())
-    }
+    if is_picked(silent, place) { device = Device.empty() } else { answers.push(device.answer()) }
+  }
+
+  // A stamp that's on its way reports and travels on, or is never read.
+  for at, message in replace(edit @on_the_way, []) {
+    if is_picked(silent, device_count + at) { continue }
+    stamp = message.read()
+    answers.push(Answer { report: stamp.report(), seen: message.seen })
+    @on_the_way.push(written(stamp, message.seen, message.form))
   }
 
   edit device = @devices[reclaimer]
@@ -160,14 +162,13 @@ test "nor does it in a long run" (seed: u64) {
   var rng = random.new(seed)
   check_run(List.filled_by(100, _ => {
     (pick, form) = (u8(rng.below(256)), Form.all[rng.below(2)])
-    action = match rng.below(16) {
+    action = match rng.below(15) {
       0..=3 => Action.event
       4 => :publish
       5..=6 => :observe(pick)
       7..=9 => :send_fork(form)
       10 => :leave(form)
       11..=13 => :receive(pick)
-      14 => :log
       else => :roll_call(pick & u8(rng.below(256)))
     }
 

@@ -137,11 +137,6 @@ fn laptop_phone_and_message() -> (Stamp, Stamp, List<u8>) {
   (laptop, phone, message)
 }
 
-fn read_and_join(edit stamp: Stamp, message: [u8]) {
-  var arrived = Stamp.decode(message)
-  stamp.join(edit arrived)
-}
-
 // The phone and a new fork of the laptop each record an event, and are then compared.
 fn order_of_new_events(edit phone: Stamp, edit laptop: Stamp) -> itc.Order {
   var fork = laptop.fork()
@@ -150,19 +145,38 @@ fn order_of_new_events(edit phone: Stamp, edit laptop: Stamp) -> itc.Order {
   phone.compare(fork)
 }
 
-test "a roll call leaves one owner of a stamp that's on its way" {
+test "a stamp that's on its way keeps its part if it's read and reports" {
   var (laptop, phone, message) = laptop_phone_and_message()
-  _ = laptop.reclaim([phone.report()])
-  read_and_join(edit phone, message)
+  var arrived = Stamp.decode(message)
+  expect not laptop.reclaim([phone.report(), arrived.report()])
+  phone.join(edit arrived)
   expect order_of_new_events(edit phone, edit laptop) == :concurrent
 }
 
-test "a roll call leaves one owner of what a copy joined after it logged a report" {
-  var (laptop, phone, message) = laptop_phone_and_message()
-  logged = "{phone.report()}"
-  expect logged == "report ((0, (1, 0)), 0)"
-  read_and_join(edit phone, message)
-
-  _ = laptop.reclaim([Report.parse(logged)])
+test "or else it's written off, and never read" {
+  var (laptop, phone, _) = laptop_phone_and_message()
+  expect laptop.reclaim([phone.report()])
+  expect "{laptop}" == "((1, (0, 1)), 0)"
   expect order_of_new_events(edit phone, edit laptop) == :concurrent
+}
+
+test "a copy that has logged a report makes a new one for a roll call" {
+  var (laptop, phone, message) = laptop_phone_and_message()
+  expect "{phone.report()}" == "report ((0, (1, 0)), 0)"
+  var arrived = Stamp.decode(message)
+  phone.join(edit arrived)
+
+  expect "{phone.report()}" == "report ((0, 1), 0)"
+  expect not laptop.reclaim([phone.report()])
+  expect order_of_new_events(edit phone, edit laptop) == :concurrent
+}
+
+test "two stamps from one save pass for one copy that reported twice" {
+  var laptop = Stamp.seed()
+  saved = laptop.fork().encode()
+  var phone = Stamp.decode(saved), twin = Stamp.decode(saved)
+  phone.event()
+  twin.event()
+  expect not laptop.reclaim([phone.report(), twin.report()])
+  expect phone.compare(twin) == :equal
 }
