@@ -1,5 +1,5 @@
-// Devices that do as README.md says, while stamps are on their way between them. No part may ever
-// have two owners, counting every stamp that could still be read.
+// Devices that do as README.md says, while stamps are on their way between them, and that may stop
+// at any point. No part may ever have two owners, counting every stamp that could still be read.
 
 import itc { Overlap, Report, Stamp, Version }
 import random
@@ -15,7 +15,7 @@ data Snapshot { version: Version, seen: Set<Int> }
 data Answer { report: Report, seen: Set<Int> }
 
 // A device with no copy has a stamp that owns nothing.
-type Device { stamp: Stamp, seen: Set<Int> = Set() }
+type Device { stamp: Stamp, seen: Set<Int> = Set(), saved: Written? = none }
 
 // `published` has every version that was sent out, and each may arrive late.
 type World {
@@ -26,16 +26,32 @@ type World {
 }
 
 // A u8 picks a version or a stamp that's on its way. In a roll call, its bits pick who's silent.
+// `join` has both stamps in one program, where `leave` and `receive` are a join across two.
 type Action =
   | event
+  | save
   | publish
   | observe(u8)
   | send_fork(Form)
+  | join(Place)
   | leave(Form)
   | receive(u8)
   | roll_call(u8)
 
-data Step { place: Place, action: Action }
+type Writes = Int where 0 <= it <= 2
+
+// With `stops_after`, the program stops once it has made that many writes, or else at the end.
+data Step { place: Place, action: Action, stops_after: Writes? }
+
+data Stopped {}
+type Countdown { writes_left: Writes? }
+
+// A write is whatever outlasts the program: saving, deleting, sending, or taking in a message.
+fn Countdown.before_write(edit self) {
+  left = @writes_left else return
+  if left == 0 { fail Stopped {} }
+  @writes_left = left - 1
+}
 
 fn written(stamp: Stamp, seen: Set<Int>, form: Form) -> Written {
   Written {
@@ -50,6 +66,23 @@ fn Written.read(self) -> Stamp {
 }
 
 fn Device.empty() -> Device { Device { stamp: Stamp.parse("(0, 0)") } }
+
+fn Device.save(edit self, edit countdown: Countdown) {
+  countdown.before_write()
+  @saved = written(@stamp, @seen, :bytes)
+}
+
+fn Device.delete_save(edit self, edit countdown: Countdown) {
+  countdown.before_write()
+  @saved = none
+}
+
+fn Device.restart(edit self) {
+  self = match @saved {
+    some(saved) => Device { stamp: saved.read(), seen: saved.seen, saved }
+    none => Device.empty()
+  }
+}
 
 fn Device.snapshot(self) -> Snapshot { Snapshot { version: @stamp.version, seen: @seen } }
 
@@ -66,7 +99,16 @@ fn World.new() -> World {
   World { devices }
 }
 
-fn World.apply(edit self, place: Place, action: Action) {
+fn World.take_step(edit self, step: Step) {
+  var countdown = Countdown { writes_left: step.stops_after }
+  @apply(step.place, step.action, edit countdown) catch Stopped(_) {}
+  if step.stops_after is not none {
+    @devices[step.place].restart()
+    if step.action is :join(other) { @devices[other].restart() }
+  }
+}
+
+fn World.apply(edit self, place: Place, action: Action, edit countdown: Countdown) {
   edit device = @devices[place]
   match action {
     :event => if device.stamp.owns_any() {
@@ -74,22 +116,48 @@ fn World.apply(edit self, place: Place, action: Action) {
       device.seen.add(@events)
       @events += 1
     }
-    :publish => @published.push(device.snapshot())
+    :save => device.save(edit countdown)
+    :publish => {
+      device.save(edit countdown)
+      countdown.before_write()
+      @published.push(device.snapshot())
+    }
     :observe(pick) => if not @published.is_empty() {
       device.observe(@published[Int(pick) % @published.size])
     }
-    :send_fork(form) => @on_the_way.push(written(device.stamp.fork(), device.seen, form))
+    :send_fork(form) => {
+      fork = device.stamp.fork()
+      device.save(edit countdown)
+      countdown.before_write()
+      @on_the_way.push(written(fork, device.seen, form))
+    }
+    :join(other) => if other != place {
+      @devices.edit_two(place, other, (edit staying, edit leaving) => {
+        staying.stamp.join(edit leaving.stamp)
+        staying.seen.add_all(leaving.seen)
+        staying.save(edit countdown)
+        leaving.delete_save(edit countdown)
+      })
+    }
     :leave(form) => {
+      countdown.before_write()
       @on_the_way.push(written(device.stamp, device.seen, form))
+      device.delete_save(edit countdown)
       device = Device.empty()
     }
     :receive(pick) => if not @on_the_way.is_empty() {
-      message = @on_the_way.remove(Int(pick) % @on_the_way.size)
-      var arrived = message.read()
+      at = Int(pick) % @on_the_way.size
+      var arrived = @on_the_way[at].read()
       device.stamp.join(edit arrived)
-      device.seen.add_all(message.seen)
+      device.seen.add_all(@on_the_way[at].seen)
+      device.save(edit countdown)
+      countdown.before_write()
+      _ = @on_the_way.remove(at)
     }
-    :roll_call(silent) => @roll_call(place, silent)
+    :roll_call(silent) => {
+      @roll_call(place, silent)
+      @devices[place].save(edit countdown)
+    }
   }
 }
 
@@ -116,16 +184,28 @@ fn World.roll_call(edit self, reclaimer: Place, silent: u8) {
   for answer in answers { device.seen.add_all(answer.seen) }
 }
 
-// Duplicates of all the stamps that are in use or could be read.
-fn World.owners(self) -> List<Written> {
-  @devices.map(device => written(device.stamp, device.seen, :bytes)) + @on_the_way
+// Each device has the stamp that it's using, or its save if it stops.
+fn World.owners(self) -> List<List<Written>> {
+  var owners = List<List<Written>>()
+  for device in @devices {
+    running = written(device.stamp, device.seen, :bytes)
+    owners.push([running, device.saved else running])
+  }
+
+  for message in @on_the_way { owners.push([message]) }
+  owners
+}
+
+fn overlap(a: Written, b: Written) -> Bool {
+  var first = a.read(), second = b.read()
+  first.join(edit second) catch Overlap(_) { return true }
+  false
 }
 
 fn World.check(self) {
-  var all = Stamp.parse("(0, 0)")
-  for owner in @owners() {
-    var stamp = owner.read()
-    expect all.join(edit stamp) succeeds
+  owners = @owners()
+  for at, owner in owners {
+    for other in owners[..at] { expect not owner.any(a => other.any(b => overlap(a, b))) }
   }
 
   snapshots = @devices.map(device => device.snapshot()) + @published
@@ -141,7 +221,7 @@ fn World.check(self) {
 fn check_run(steps: [Step]) {
   var world = World.new()
   for step in steps {
-    world.apply(step.place, step.action)
+    world.take_step(step)
     world.check()
   }
 
@@ -149,7 +229,7 @@ fn check_run(steps: [Step]) {
   world.roll_call(0, 0)
   var all = Stamp.parse("(0, 0)")
   for owner in world.owners() {
-    var stamp = owner.read()
+    var stamp = owner[0].read()
     all.join(edit stamp)
   }
 
@@ -162,16 +242,19 @@ test "nor does it in a long run" (seed: u64) {
   var rng = random.new(seed)
   check_run(List.filled_by(100, _ => {
     (pick, form) = (u8(rng.below(256)), Form.all[rng.below(2)])
-    action = match rng.below(15) {
+    action = match rng.below(16) {
       0..=3 => Action.event
       4 => :publish
       5..=6 => :observe(pick)
       7..=9 => :send_fork(form)
       10 => :leave(form)
-      11..=13 => :receive(pick)
+      11..=12 => :receive(pick)
+      13 => :join(rng.below(device_count))
+      14 => :save
       else => :roll_call(pick & u8(rng.below(256)))
     }
 
-    Step { place: rng.below(device_count), action }
+    stops_after: Writes? = if rng.below(5) == 0 { rng.below(3) } else { none }
+    Step { place: rng.below(device_count), action, stops_after }
   }))
 }
