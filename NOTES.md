@@ -23,7 +23,8 @@
 13. What a stamp, version or report prints reads back as the same value, with any `depth_limit` that
     its bytes would read back with.
 14. No text is accepted as two kinds, so a report's text never makes an owner.
-15. Following README.md never gives a part two owners, whatever is on its way.
+15. Following README.md never gives a part two owners, wherever a program stops and whatever is on
+    its way.
 
 ## Other rules
 - Forking, joining, observing and reclaiming aren't events, so a new fork compares as equal to its

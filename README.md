@@ -85,6 +85,20 @@ Reading fails at the first problem from the left. The error's `position` counts 
 | `count_too_large` | The first digit of a number that takes a count past 9223372036854775807. |
 | `too_deep(limit)` | The bracket that opens a level past the `depth_limit`. As for `decode`, that's 1,000 unless you pass another. |
 
+## Saving stamps
+A program can stop between any two steps. So **take a part out of its old place before you put it in a new one.** A crash may then lose the part, but never gives it two owners. For a join, that means:
+
+1. Stop using the stamp that's leaving, and delete its save.
+2. If it's on another device, send it, just once. The receiver first makes sure that the message can't be delivered again, and only then reads it.
+3. Join it.
+4. Save the joined stamp.
+
+For a fork, save the stamp that was forked before you use, save or send the fork, and send it as in step 2. Save a stamp before you send out its version or a report, too. Each save or deletion has to be durable before the next step, as those of `io.save` and `io.remove` are.
+
+After a restart, read each save that's still there, unless a roll call has written it off. If the leaving stamp's is among them, start the join again. Never send a stamp a second time, even if you can't tell whether it arrived.
+
+**A crash after step 1 and before the end of step 4 can lose the leaving stamp,** as can a message that goes missing. Its part then has no owner, and its events are forgotten unless another copy or a stored version has them. A fork can be lost in the same way before its first save. A roll call, as below, gets the part back. To keep the events too, save the leaving stamp and store its version and its data before step 1, and have the reclaimer observe that version.
+
 ## Writing off lost copies
 When a copy is lost, so is what it owned, and the other stamps grow. A roll call takes it back: each survivor sends a report, and one of them reclaims whatever nobody reported.
 
@@ -117,7 +131,7 @@ The package can't tell a lost copy from a silent one. A roll call is **sound** o
 | Condition | What breaking it costs |
 |-|-|
 | **Every survivor but the reclaimer reports, and only that one reclaims.** | A part gets two owners: the reclaimer, and the silent copy or the second reclaimer. Their events can get the same version, so a conflict may compare as before, after or equal, and an edit be overwritten. They can't be joined, and may refuse each other's versions. |
-| **A stamp that's saved or on its way, as bytes or text, is a copy too. Either it's read and reports, or it's written off and never read.** A running copy's own save counts as that copy. | The reclaimer takes its part, so whoever reads it later is a second owner, as above. |
+| **A stamp that's saved or on its way, as bytes or text, is a copy too. Either it's read and reports, or it's written off and never read.** A running copy's own save counts as that copy, which saves before it reports. | The reclaimer takes its part, so whoever reads it later is a second owner, as above. |
 | **Every report is made for this roll call.** Don't take one from a log, or from an earlier roll call. | If its copy has gained ownership since, that part is in no report, and gets two owners. |
 | **No survivor forks or joins between the first report and the reclaim.** Events and observing may go on. | At best, `reclaim` fails with `Overlap`, and you start again with new reports. But if the part that moved is in no report, it gets two owners, as above. |
 | **A lost copy's stamp is never used again. Nor is any version that holds a lost copy's event that neither the reports nor the reclaimer had seen.** So observe stored versions first. | The stamp is a second owner. The version has counts that the reclaimer will use again for other events. The reclaimer refuses it with `ImpossibleHistory` until it has caught up, and then wrongly seems to have seen that event. |
@@ -160,7 +174,7 @@ fn main() {
 
 ## What's up to you
 - **Use one seed** for each thing that's copied. Comparing stamps from different seeds means nothing.
-- **Use a stamp's bytes or its text once.** A stamp that's read replaces the one that was encoded or printed. If you read it twice, even once from each, or restore a save from before a fork, a join or an event that others have heard of, two events can get the same version. So save a stamp before you send out its version or a fork of it.
+- **Use a stamp's bytes or its text once.** A stamp that's read replaces the one that was encoded or printed. If you read it twice, even once from each, or restore a save from before a fork, a join or an event that others have heard of, two events can get the same version. So keep to the order in [Saving stamps](#saving-stamps).
 - **Only take in bytes that you trust, and keep track of which kind they are.** They have no checksum, and a version's bytes may decode as a stamp that owns everything, or a stamp's as a version. Only a report's are never taken for another kind. Observing a false version, or reclaiming with a false report, can't be undone.
 - **Limit the size of the bytes that you take in.** `decode` limits only their depth, and a tree takes far more memory than its bytes. In JavaScript, 20 MB can use up Node's heap.
 - **Take the same care with text.** It's never taken for another kind, but it has no checksum either, and `parse` doesn't limit its size.
@@ -210,7 +224,7 @@ Calls take time in proportion to the trees' sizes, at most. A seed is 1 byte, an
 
 ## What's only tested
 - 10,000 levels fit on a native program's stack, and 100,000 copies at once work (test/large.stet). The readers give up at that depth, however high a `depth_limit` you pass.
-- Devices that keep to a roll call's conditions never give a part two owners, whatever stamps are on their way as bytes or text (tests/devices.tests).
+- Devices that save in the order above and keep to a roll call's conditions never give a part two owners, wherever they stop and whatever stamps are on their way as bytes or text. A roll call gets back what they lose (tests/devices.tests, tests/saves.tests).
 - Roll calls keep those four copies' stamps within 300 bytes, and reclaiming with 50,000 reports takes under 10 seconds (test/large.stet).
 - The default of 1,000 levels fits in JavaScript and in Wasm under Node, and deeper bytes and text are refused there without a crash (test/small_stack.sh). No browser was tried.
 - Bytes that are cut short, have data left over or hold too large a count are refused, each with its own error, which is the same for a report as for a stamp. Bytes that aren't in the simplest form keep their meaning when they're simplified.

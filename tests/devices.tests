@@ -43,6 +43,9 @@ type Writes = Int where 0 <= it <= 2
 // With `stops_after`, the program stops once it has made that many writes, or else at the end.
 data Step { place: Place, action: Action, stops_after: Writes? }
 
+// Every pair of owners is compared after each step, so hundreds of forks would take minutes.
+type Steps = List<Step> where it.size <= 40
+
 data Stopped {}
 type Countdown { writes_left: Writes? }
 
@@ -91,7 +94,10 @@ fn Device.observe(edit self, snapshot: Snapshot) {
   @seen.add_all(snapshot.seen)
 }
 
-fn Device.answer(self) -> Answer { Answer { report: @stamp.report(), seen: @seen } }
+fn Device.answer(edit self) -> Answer {
+  @saved = written(@stamp, @seen, :bytes)
+  Answer { report: @stamp.report(), seen: @seen }
+}
 
 fn World.new() -> World {
   var devices = List.filled_by(device_count, _ => Device.empty())
@@ -133,26 +139,25 @@ fn World.apply(edit self, place: Place, action: Action, edit countdown: Countdow
     }
     :join(other) => if other != place {
       @devices.edit_two(place, other, (edit staying, edit leaving) => {
+        leaving.delete_save(edit countdown)
         staying.stamp.join(edit leaving.stamp)
         staying.seen.add_all(leaving.seen)
         staying.save(edit countdown)
-        leaving.delete_save(edit countdown)
       })
     }
     :leave(form) => {
+      device.delete_save(edit countdown)
       countdown.before_write()
       @on_the_way.push(written(device.stamp, device.seen, form))
-      device.delete_save(edit countdown)
       device = Device.empty()
     }
     :receive(pick) => if not @on_the_way.is_empty() {
-      at = Int(pick) % @on_the_way.size
-      var arrived = @on_the_way[at].read()
-      device.stamp.join(edit arrived)
-      device.seen.add_all(@on_the_way[at].seen)
-      device.save(edit countdown)
       countdown.before_write()
-      _ = @on_the_way.remove(at)
+      message = @on_the_way.remove(Int(pick) % @on_the_way.size)
+      var arrived = message.read()
+      device.stamp.join(edit arrived)
+      device.seen.add_all(message.seen)
+      device.save(edit countdown)
     }
     :roll_call(silent) => {
       @roll_call(place, silent)
@@ -236,7 +241,7 @@ fn check_run(steps: [Step]) {
   expect all.owns_all()
 }
 
-test "no part ever has two owners" (steps: List<Step>) { check_run(steps) }
+test "no part ever has two owners" (steps: Steps) { check_run(steps) }
 
 test "nor does it in a long run" (seed: u64) {
   var rng = random.new(seed)
