@@ -1,6 +1,7 @@
 // Copies that come and go as README.md advises, and the figures that it gives for them.
 
 import itc { Stamp }
+import random
 
 test "a relay of workers stays small" {
   var predecessor = Stamp.seed()
@@ -25,4 +26,57 @@ test "10,000 workers that fork their successors leave a server with 15 KB" {
   }
 
   expect server.encode().size / 1_000 == 15
+}
+
+const most_copies = 5
+
+// `forks` numbers the forks that this copy was a side of, and that no join has undone, oldest
+// first.
+type Worker { stamp: Stamp, forks: List<Int> }
+
+// A u8 picks one of the copies. A join is with any other that the advice allows.
+type Step = fork(u8) | event(u8) | join(u8)
+
+// The fork that a join of the two would undo, if README.md advises that join.
+fn fork_between(a: Worker, b: Worker) -> Int? { a.forks.first_where(fork => b.forks.has(fork)) }
+
+fn check_run(steps: [Step]) {
+  var workers: List<Worker> = [Worker { stamp: Stamp.seed(), forks: [] }]
+  var most_at_once = 1
+  for number, step in steps {
+    :fork(pick) | :event(pick) | :join(pick) = step
+    var worker = workers.swap_remove(Int(pick) % workers.size)
+    match step {
+      :fork(_) => if workers.size + 1 < most_copies {
+        worker.forks.push(number)
+        workers.push(Worker { stamp: worker.stamp.fork(), forks: [number] })
+      }
+      :event(_) => worker.stamp.event()
+      :join(_) => if workers.find_where(other => fork_between(worker, other) is not none)
+          is some(at) {
+        var leaving = workers.swap_remove(at)
+        undone = fork_between(worker, leaving)
+        worker.stamp.join(edit leaving.stamp)
+        worker.forks = (worker.forks + leaving.forks).filter(fork => fork != undone)
+      }
+    }
+
+    workers.push(worker)
+    most_at_once = max(most_at_once, workers.size)
+    for other in workers {
+      expect Stamp.decode(other.stamp.encode(), depth_limit: most_at_once - 1) succeeds
+    }
+  }
+}
+
+test "a stamp has fewer levels than there have been copies at once" (steps: List<Step>) {
+  check_run(steps)
+}
+
+test "it still does in a long run" (seed: u64) {
+  var rng = random.new(seed)
+  check_run(List.filled_by(500, _ => {
+    pick = u8(rng.below(256))
+    [Step.fork(pick), :event(pick), :join(pick)][rng.below(3)]
+  }))
 }
