@@ -181,11 +181,12 @@ fn main() {
 - **If a copy is restored from an old save, drop its stamp, and take a new fork from a healthy copy.** The fork has that copy's history, so take its data too, and record any edits that you keep as a new event.
 - **Don't count on `ImpossibleHistory` to find every mistake.** It points to an old save, another seed or damaged bytes, but a stamp can only check the part that it owns. It can miss an old save, such as one that has since recorded as many events as it forgot, and it accepts a version that's false only in other copies' parts. A copy that takes in such a version passes it on, and may then be refused by those parts' owners. So the stamp that refuses may be the healthy one. `compare` and `merged` take any versions.
 - **Join a copy's stamp back when you discard the copy.** Comparisons stay right if you don't, but its share is lost, and the other stamps can't simplify there until a roll call.
-- **Join a copy into its parent or its own fork where you can.** Each fork can add a level, which only goes when its two halves are in one stamp again. If each worker forks its successor and is then joined into a server, the stamps grow with every worker, though only two are left. Fork the successor from the server instead.
+- **Join a copy into its parent or its own fork where you can, before either of them forks again.** Each fork can add a level, which only goes when its two halves are in one stamp again. If one has forked since, join that later fork back first. When every join is of that kind, a stamp has fewer levels than the most copies that there have been at once.
+- **In a relay, join first and then fork.** If each worker joins its predecessor into itself and then forks its successor, no stamp passes 8 bytes in 10,000 rounds. If it forks first, the stamps grow with every worker, and the 1,001st fork is refused. The same happens if each worker forks its successor and is then joined into a server, so fork the successor from the server instead.
 - **Don't fork one stamp without end.** A fork that would make a stamp deeper than its `depth_limit` fails with `ForkLimit`, and `decode` and `parse` refuse a deeper tree. That limit is 1,000 on every target, unless you pass another, up to `max_levels`, which is 10,000. So a hub's 1,001st `fork` needs a limit passed, and so does opening a save that's deeper than 1,000 levels, even one from an earlier release. Have every copy pass the same limit to `fork`, `fork_many`, and each `decode` and `parse`, or one may write what another refuses.
 - **Only raise `depth_limit` in a native Stet program,** where any limit is safe. The calls recurse, and more than 1,000 levels may not fit on the stack in JavaScript, in Wasm or in a library that another language calls. There, with a limit of 10,000, about 1 KB of bad bytes can make `decode` panic. A browser may need a limit below the default.
 
-Calls take time in proportion to the trees' sizes, at most. A seed is 1 byte, and each of 1,000 stamps from `fork_many` is at most 4. Among 16 copies, after 100,000 random forks, events and joins, the largest stamp was 165 bytes. That depends on who joins whom: 10,000 of those successive workers leave the server with 15 KB. When 10,000 copies came and went among four, with a tenth lost and a roll call after every 100th, no stamp passed 114 bytes in five runs. Reclaiming with 50,000 small reports took 0.3 seconds.
+Calls take time in proportion to the trees' sizes, at most. A seed is 1 byte, and each of 1,000 stamps from `fork_many` is at most 4. Among 16 copies, after 100,000 random forks, events and joins, the largest stamp was 165 bytes. That depends on who joins whom: workers that fork their successors and are joined into a server leave it with 1.7 KB by the 1,001st fork, which the default limit refuses. When 10,000 copies came and went among four, with a tenth lost and a roll call after every 100th, no stamp passed 114 bytes in five runs. Reclaiming with 50,000 small reports took 0.3 seconds.
 
 ## What's proved
 **Any true history.** Start from one seed, and make any sequence of forks (one or many at a time), events, joins, observations, merges and sound roll calls. Along the way, copies may be lost, versions and reports may be sent as bytes or text, and stamps may be saved and read back. Then (proved.stet):
@@ -225,6 +226,7 @@ Calls take time in proportion to the trees' sizes, at most. A seed is 1 byte, an
 ## What's only tested
 - 10,000 levels fit on a native program's stack, and 100,000 copies at once work (test/large.stet). The readers give up at that depth, however high a `depth_limit` you pass.
 - Devices that save in the order above and keep to a roll call's conditions never give a part two owners, wherever they stop and whatever stamps are on their way as bytes or text. A roll call gets back what they lose (tests/devices.tests, tests/saves.tests).
+- The advice on when to join keeps stamps as small as it says (tests/workers.tests).
 - Roll calls keep those four copies' stamps within 300 bytes, and reclaiming with 50,000 reports takes under 10 seconds (test/large.stet).
 - The default of 1,000 levels fits in JavaScript and in Wasm under Node, and deeper bytes and text are refused there without a crash (test/small_stack.sh). No browser was tried.
 - Bytes that are cut short, have data left over or hold too large a count are refused, each with its own error, which is the same for a report as for a stamp. Bytes that aren't in the simplest form keep their meaning when they're simplified.

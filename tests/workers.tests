@@ -3,29 +3,44 @@
 import itc { Stamp }
 import random
 
-test "a relay of workers stays small" {
+test "a relay stays small if each worker joins its predecessor before it forks" {
   var predecessor = Stamp.seed()
   var worker = predecessor.fork()
   for _ in 0..10_000 {
     worker.event()
-    successor = worker.fork()
+    expect worker.encode().size <= 8
     worker.join(edit predecessor)
+    expect worker.encode().size <= 8
+    successor = worker.fork()
     expect worker.encode().size <= 8 and successor.encode().size <= 8
     predecessor = replace(edit worker, successor)
   }
 }
 
-test "10,000 workers that fork their successors leave a server with 15 KB" {
+test "workers that fork their successors, and are joined into a server, stop at the 1,001st fork" {
   var server = Stamp.seed()
   var worker = server.fork()
-  for _ in 0..10_000 {
+  for _ in 1..1_000 {
     worker.event()
     successor = worker.fork()
     server.join(edit worker)
     worker = successor
   }
 
-  expect server.encode().size / 1_000 == 15
+  expect worker.fork() fails itc.ForkLimit {}
+  expect server.encode().size / 100 == 17
+}
+
+test "they stay small if the server forks each successor" {
+  var server = Stamp.seed()
+  var worker = server.fork()
+  for _ in 0..10_000 {
+    worker.event()
+    successor = server.fork(depth_limit: 2)
+    server.join(edit worker)
+    worker = successor
+    expect server.encode().size <= 16 and worker.encode().size <= 16
+  }
 }
 
 const most_copies = 5
@@ -38,7 +53,9 @@ type Worker { stamp: Stamp, forks: List<Int> }
 type Step = fork(u8) | event(u8) | join(u8)
 
 // The fork that a join of the two would undo, if README.md advises that join.
-fn fork_between(a: Worker, b: Worker) -> Int? { a.forks.first_where(fork => b.forks.has(fork)) }
+fn fork_between(a: Worker, b: Worker) -> Int? {
+  if a.forks.last() == b.forks.last() { a.forks.last() } else { none }
+}
 
 fn check_run(steps: [Step]) {
   var workers: List<Worker> = [Worker { stamp: Stamp.seed(), forks: [] }]
