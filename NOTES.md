@@ -8,7 +8,9 @@
 5. A stamp is always in its simplest form, and an event leaves the smallest tree that it can.
 6. A stamp that's encoded and decoded is the same stamp. With no limit passed, no bytes crash the
    reader while their tree fits in memory, and whatever copies save they can restore, natively, in
-   JavaScript and in Wasm. With a limit of `max_levels`, every stamp, version and report reads back.
+   JavaScript, in Wasm, and from another language on a thread with 512 KiB of stack. With 128 KiB,
+   that holds for a limit of 100. With a limit of `max_levels`, every stamp, version and report
+   reads back.
 7. No stamp, version or report is deeper than `max_levels`, or than a `depth_limit` that every copy
    passes.
 8. Observing, joining or reclaiming never raises a count in the part that a stamp already owned. A

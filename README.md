@@ -185,6 +185,12 @@ fn main() {
 - **In a relay, join first and then fork.** If each worker joins its predecessor into itself and then forks its successor, no stamp passes 8 bytes in 10,000 rounds. If it forks first, the stamps grow with every worker, and the 1,001st fork is refused. The same happens if each worker forks its successor and is then joined into a server, so fork the successor from the server instead.
 - **Don't fork one stamp without end.** A fork that would make a stamp deeper than its `depth_limit` fails with `ForkLimit`, and `decode` and `parse` refuse a deeper tree. That limit is 1,000 on every target, unless you pass another, up to `max_levels`, which is 10,000. So a hub's 1,001st `fork` needs a limit passed, and so does opening a save that's deeper than 1,000 levels, even one from an earlier release. Have every copy pass the same limit to `fork`, `fork_many`, and each `decode` and `parse`, or one may write what another refuses.
 - **Only raise `depth_limit` in a native Stet program,** where any limit is safe. The calls recurse, and more than 1,000 levels may not fit on the stack in JavaScript, in Wasm or in a library that another language calls. There, with a limit of 10,000, about 1 KB of bad bytes can make `decode` panic. A browser may need a limit below the default.
+- **If another language calls your library, give its thread enough stack for the `depth_limit`.** The table holds for every call, so long as every copy keeps to that limit, and your own code has used little of the stack. With less, a call can panic, even on bytes or text that it should refuse.
+
+| The thread's stack | A safe `depth_limit` |
+|-|-|
+| 512 KiB | 1,000, the default |
+| 128 KiB | 100 |
 
 Calls take time in proportion to the trees' sizes, at most. A seed is 1 byte, and each of 1,000 stamps from `fork_many` is at most 4. Among 16 copies, after 100,000 random forks, events and joins, the largest stamp was 165 bytes. That depends on who joins whom: workers that fork their successors and are joined into a server leave it with 1.7 KB by the 1,001st fork, which the default limit refuses. When 10,000 copies came and went among four, with a tenth lost and a roll call after every 100th, no stamp passed 114 bytes in five runs. Reclaiming with 50,000 small reports took 0.3 seconds.
 
@@ -229,6 +235,7 @@ Calls take time in proportion to the trees' sizes, at most. A seed is 1 byte, an
 - The advice on when to join keeps stamps as small as it says (tests/workers.tests).
 - Roll calls keep those four copies' stamps within 300 bytes, and reclaiming with 50,000 reports takes under 10 seconds (test/large.stet).
 - The default of 1,000 levels fits in JavaScript and in Wasm under Node, and deeper bytes and text are refused there without a crash (test/small_stack.sh). No browser was tried.
+- Every call fits on a thread with the stack that the table gives, and deeper bytes and text are refused there without a crash (test/small_thread.py). That calls from Python, and was only run on x86-64 Linux.
 - Bytes that are cut short, have data left over or hold too large a count are refused, each with its own error, which is the same for a report as for a stamp. Bytes that aren't in the simplest form keep their meaning when they're simplified.
 - Typed text is read however it's spaced, and keeps its meaning when it's simplified (tests/paper.tests). Other text is refused, with the right problem and position (tests/grammar.tests).
 - The bytes, the printed text, the part that a fork keeps and the choice among equally small trees match a plain copy of the paper's equations (tests/paper.tests). No other implementation was at hand to compare with.

@@ -28,8 +28,9 @@ pub type Order = before | after | equal | concurrent
 pub const max_levels = encoding.max_levels
 
 // `fork` goes no deeper than its `depth_limit`, so `decode` with the same one can read whatever
-// `encode` writes. This many levels fit on the stack in JavaScript and Wasm too. A native program
-// may pass a higher limit, and one over `max_levels` counts as that.
+// `encode` writes. This many levels fit on the stack in JavaScript and Wasm too, and on another
+// language's thread of 512 KiB. A native program may pass a higher limit, and one over `max_levels`
+// counts as that.
 pub const default_depth_limit = 1_000
 
 // ## Versions

@@ -194,8 +194,8 @@ fn outcome_of_reclaim(edit stamp: Stamp, reports: [Report]) -> Outcome {
 
 // ## With no limit passed
 
-// How deep a tree fits on every target's stack, as test/small_stack.sh shows. It isn't taken from
-// the code, so that raising any call's default breaks a claim.
+// How deep a tree fits on the stacks that test/small_stack.sh and test/small_thread.py try. It
+// isn't taken from the code, so that raising any call's default breaks a claim.
 const safe_levels = 1_000
 
 // The readers return nothing deeper than that, and read back everything else.

@@ -4,6 +4,7 @@
 import glob
 import importlib
 import random
+import re
 import subprocess
 import sys
 import tempfile
@@ -11,6 +12,7 @@ import threading
 import zipfile
 from concurrent.futures import ThreadPoolExecutor
 from contextlib import suppress
+from pathlib import Path
 
 
 def load_library(folder):
@@ -103,8 +105,9 @@ def make_every_call(text, limit):
 with tempfile.TemporaryDirectory() as folder:
     itc = load_library(folder)
 
-    # README.md asks for no more stack with the default than with any lower limit.
-    safe_limits = {128: itc.DEFAULT_DEPTH_LIMIT, 256: itc.DEFAULT_DEPTH_LIMIT}
+    rows = re.findall(r"^\| (\d+) KiB \| ([\d,]*\d)", Path("README.md").read_text("utf-8"), re.M)
+    safe_limits = {int(kib): int(limit.replace(",", "")) for kib, limit in rows}
+    assert 128 in safe_limits and itc.DEFAULT_DEPTH_LIMIT in safe_limits.values()
 
     # The smallest goes first, since a new thread may be given a larger stack that's been freed.
     for kib, limit in sorted(safe_limits.items()):
