@@ -180,3 +180,14 @@ test "two stamps from one save pass for one copy that reported twice" {
   expect not laptop.reclaim([phone.report(), twin.report()])
   expect phone.compare(twin) == :equal
 }
+
+test "small reports raise the low counts of a larger tree, in any order" {
+  var stamp = Stamp.parse("(0, (0, (0, 0, 1000000), (0, 0, 1000000)))")
+  var waiting: List<Int> = [1, 2, 3, 4], reports = List<Report>()
+  while not waiting.is_empty() {
+    reports.push(Report.parse("report (0, {waiting.remove(each(0..waiting.size))})"))
+  }
+
+  expect stamp.reclaim(reports)
+  expect "{stamp}" == "(1, (4, (0, 0, 999996), (0, 0, 999996)))"
+}
