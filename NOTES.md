@@ -27,6 +27,8 @@
 14. No text is accepted as two kinds, so a report's text never makes an owner.
 15. Following README.md never gives a part two owners, wherever a program stops and whatever is on
     its way.
+16. Reclaiming takes time nearly in proportion to the size of the stamp and the reports, whatever
+    they hold and in any order.
 
 ## Other rules
 - Forking, joining, observing and reclaiming aren't events, so a new fork compares as equal to its

@@ -192,7 +192,7 @@ fn main() {
 | 512 KiB | 1,000, the default |
 | 128 KiB | 100 |
 
-Calls take time in proportion to the trees' sizes, at most. A seed is 1 byte, and each of 1,000 stamps from `fork_many` is at most 4. Among 16 copies, after 100,000 random forks, events and joins, the largest stamp was 165 bytes. That depends on who joins whom: workers that fork their successors and are joined into a server leave it with 1.7 KB by the 1,001st fork, which the default limit refuses. When 10,000 copies came and went among four, with a tenth lost and a roll call after every 100th, no stamp passed 114 bytes in five runs. Reclaiming with 50,000 small reports took 0.3 seconds.
+Calls take time in proportion to the trees' sizes, at most. For `reclaim`, multiply that by the logarithm of the number of reports, whatever they hold and in any order. A seed is 1 byte, and each of 1,000 stamps from `fork_many` is at most 4. Among 16 copies, after 100,000 random forks, events and joins, the largest stamp was 165 bytes. That depends on who joins whom: workers that fork their successors and are joined into a server leave it with 1.7 KB by the 1,001st fork, which the default limit refuses. When 10,000 copies came and went among four, with a tenth lost and a roll call after every 100th, no stamp passed 114 bytes in five runs. Reclaiming with 50,000 small reports took 0.3 seconds.
 
 ## What's proved
 **Any true history.** Start from one seed, and make any sequence of forks (one or many at a time), events, joins, observations, merges and sound roll calls. Along the way, copies may be lost, versions and reports may be sent as bytes or text, and stamps may be saved and read back. Then (proved.stet):
@@ -234,6 +234,7 @@ Calls take time in proportion to the trees' sizes, at most. A seed is 1 byte, an
 - Devices that save in the order above and keep to a roll call's conditions never give a part two owners, wherever they stop and whatever stamps are on their way as bytes or text. A roll call gets back what they lose (tests/devices.tests, tests/saves.tests).
 - The advice on when to join keeps stamps as small as it says (tests/workers.tests).
 - Roll calls keep those four copies' stamps within 300 bytes, and reclaiming with 50,000 reports takes under 10 seconds (test/large.stet).
+- Reclaiming takes at most 30 times as long as reading the stamp and the reports, for 192 kinds of made-up roll call. With 131,072 small reports and a stamp of as many counts, it takes under 10 seconds whether they rise, fall or are shuffled (test/reclaim_time.stet).
 - The default of 1,000 levels fits in JavaScript and in Wasm under Node, and deeper bytes and text are refused there without a crash (test/small_stack.sh). No browser was tried.
 - Every call fits on a thread with the stack that the table gives, and deeper bytes and text are refused there without a crash (test/small_thread.py). That calls from Python, and was only run on x86-64 Linux.
 - Bytes that are cut short, have data left over or hold too large a count are refused, each with its own error, which is the same for a report as for a stamp. Bytes that aren't in the simplest form keep their meaning when they're simplified.

@@ -392,7 +392,7 @@ pub fn Stamp.reclaim(edit self, reports: [Report]) -> Bool fails Overlap | Impos
 
   others = reported_besides(@share, reports) else fail Overlap {}
   accounted_for = @share.united(others) else fail Overlap {}
-  heard = @version.merged_with_all(reports)
+  heard = @version.merged(merge_of_versions(reports))
   if @refuses(heard) { fail ImpossibleHistory {} }
   @share = others.complement()
   @version = heard
@@ -443,13 +443,22 @@ fn reported_besides(own: Share, reports: [Report]) -> Share? {
   others
 }
 
-fn Version.merged_with_all(self, reports: [Report]) -> Version {
-  claim result.is_merge_of(self, reports)
-  claim result.depth() <= @depth() or any report in reports { result.depth() <= report.depth() }
+// A merge may walk the whole of both trees, so taking in one report at a time could walk a large
+// tree once for each of them. Merging by halves walks each report's tree only log2(n) times.
+fn merge_of_versions(reports: [Report]) -> Version {
+  decreases reports.size
 
-  var heard = self
-  for report in reports { heard = heard.merged(report.version) }
-  heard
+  claim result.is_merge_of(Version.empty(), reports)
+  claim result.depth() == 0 or any report in reports { result.depth() <= report.depth() }
+
+  match reports {
+    [] => Version.empty()
+    [report] => report.version
+    else => {
+      half = reports.size / 2
+      merge_of_versions(reports[..half]).merged(merge_of_versions(reports[half..]))
+    }
+  }
 }
 
 // ## Encoding

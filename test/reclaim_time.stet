@@ -144,8 +144,5 @@ fn main() {
     }
   }
 
-  // The smaller size comes first, so that slow code fails in a minute.
-  for levels in [15, 17] {
-    for sequence in Sequence.all { flat_reports(levels, sequence) }
-  }
+  for sequence in Sequence.all { flat_reports(17, sequence) }
 }
