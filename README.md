@@ -137,7 +137,8 @@ The package can't tell a lost copy from a silent one. A roll call is **sound** o
 | **A lost copy's stamp is never used again. Nor is any version that holds a lost copy's event that neither the reports nor the reclaimer had seen.** So observe stored versions first. | The stamp is a second owner. The version has counts that the reclaimer will use again for other events. The reclaimer refuses it with `ImpossibleHistory` until it has caught up, and then wrongly seems to have seen that event. |
 
 - A roll call doesn't find or mend a second owner that's there already. Two stamps from one save pass for one copy that reported twice.
-- A stamp that arrives during a roll call can be read and report, but isn't joined until after the reclaim. One that was sent before the reclaim and never reported has been written off, so drop it unread.
+- A stamp that arrives during a roll call can be read in order to report. Don't use it otherwise until you know that the reclaim had that report. If it didn't, or the stamp was still on its way, it has been written off, so drop it.
+- A roll call ends with one reclaim. If the reclaimer stops before it has saved the result, start again with new reports.
 - A lost copy's events include those of any copies that were joined into it.
 - The last condition covers a message that's still on its way, and a survivor's own version. So a survivor that hears of a lost copy's event after it has reported has to report again, before the reclaim.
 - If a copy that was written off turns up, drop its stamp and its version, and give it a new fork, as you would for an old save. Nothing in a stamp shows that it was written off, so a device that may have missed a roll call has to ask before it carries on.
@@ -181,7 +182,7 @@ fn main() {
 - **If a copy is restored from an old save, drop its stamp, and take a new fork from a healthy copy.** The fork has that copy's history, so take its data too, and record any edits that you keep as a new event.
 - **Don't count on `ImpossibleHistory` to find every mistake.** It points to an old save, another seed or damaged bytes, but a stamp can only check the part that it owns. It can miss an old save, such as one that has since recorded as many events as it forgot, and it accepts a version that's false only in other copies' parts. A copy that takes in such a version passes it on, and may then be refused by those parts' owners. So the stamp that refuses may be the healthy one. `compare` and `merged` take any versions.
 - **Join a copy's stamp back when you discard the copy.** Comparisons stay right if you don't, but its share is lost, and the other stamps can't simplify there until a roll call.
-- **Join a copy into its parent or its own fork where you can, before either of them forks again.** Each fork can add a level, which only goes when its two halves are in one stamp again. If one has forked since, join that later fork back first. When every join is of that kind, a stamp has fewer levels than the most copies that there have been at once.
+- **Join a copy into its parent or its own fork where you can, before either of them forks again.** Each fork can add a level, which only goes when its two halves are in one stamp again. If one has forked since, join that later fork back first. If every join is of that kind and no copy is lost, a stamp has fewer levels than the most copies that there have been at once.
 - **In a relay, join first and then fork.** If each worker joins its predecessor into itself and then forks its successor, no stamp passes 8 bytes in 10,000 rounds. If it forks first, the stamps grow with every worker, and the 1,001st fork is refused. The same happens if each worker forks its successor and is then joined into a server, so fork the successor from the server instead.
 - **Don't fork one stamp without end.** A fork that would make a stamp deeper than its `depth_limit` fails with `ForkLimit`, and `decode` and `parse` refuse a deeper tree. That limit is 1,000 on every target, unless you pass another, up to `max_levels`, which is 10,000. So a hub's 1,001st `fork` needs a limit passed, and so does opening a save that's deeper than 1,000 levels, even one from an earlier release. Have every copy pass the same limit to `fork`, `fork_many`, and each `decode` and `parse`, or one may write what another refuses.
 - **Only raise `depth_limit` in a native Stet program,** where any limit is safe. The calls recurse, and more than 1,000 levels may not fit on the stack in JavaScript, in Wasm or in a library that another language calls. There, with a limit of 10,000, about 1 KB of bad bytes can make `decode` panic. A browser may need a limit below the default.
