@@ -38,6 +38,7 @@ test "a join hands over the ownership, and the stamp that gave it up records not
 
   laptop.join(edit phone)
   expect laptop.owns_all() and not phone.owns_any()
+  expect "{phone}" == "(0, (0, 0, 1))"
   expect laptop.compare(phone) == :equal
   expect phone.event() fails :owns_nothing
   expect not phone.fork().owns_any()

@@ -2,12 +2,7 @@
 
 import itc { Report, Stamp, Version, max_levels }
 import random
-
-data Wrong { what: Text }
-
-fn check(holds: Bool, what: Str) {
-  if not holds { fail Wrong { what } }
-}
+import ./helpers/checks { check }
 
 // Every copy records a different number of events from its neighbors, so that little simplifies.
 fn gather(edit first: Stamp, take forks: List<Stamp>) -> Size {

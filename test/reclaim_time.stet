@@ -2,6 +2,7 @@
 
 import itc { Report, Stamp }
 import random
+import ./helpers/checks { check }
 
 const high = 1_000_000
 
@@ -9,12 +10,6 @@ const high = 1_000_000
 const most_time_over_size = 30.0
 
 type Sequence = rising | falling | shuffled
-
-data Wrong { what: Text }
-
-fn check(holds: Bool, what: Str) {
-  if not holds { fail Wrong { what } }
-}
 
 fn arrange(edit reports: List<Report>, sequence: Sequence) {
   var rng = random.new(1)

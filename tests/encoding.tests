@@ -114,7 +114,7 @@ test "a stamp that's decoded twice can't be joined to itself" {
 
 // What's left of a seed after that many forks. Making them all would take seconds.
 fn forked(times: Size) -> Stamp {
-  Stamp.decode(packed("{"10".repeat(times)} 001 1000"), max_levels)
+  Stamp.parse("({"(".repeat(times)}1{", 0)".repeat(times)}, 0)", max_levels)
 }
 
 test "the deepest stamp that forks can make reads back, and one more fork is refused" {

@@ -1,8 +1,6 @@
 // Histories that can't be true: old saves, other seeds and damaged bytes.
 
-import codec
 import itc { ImpossibleHistory, Overlap, Stamp, Version }
-import ./bits { packed }
 
 fn left_half() -> Stamp {
   var stamp = Stamp.seed()
@@ -32,10 +30,7 @@ test "a copy that's restored from an old save can't observe or join one that kno
 }
 
 test "a version with the largest count can't stop a stamp's events" {
-  bytes = codec.from_hex("fffffffffffffffc000000000000000c") else panic("not hex")
-  largest = Version.decode(bytes)
-  expect "{largest}" == "9223372036854775807"
-
+  largest = Version.parse("9223372036854775807")
   var stamp = left_half()
   expect stamp.observe(largest) fails ImpossibleHistory {}
   stamp.event()
@@ -43,10 +38,8 @@ test "a version with the largest count can't stop a stamp's events" {
 }
 
 test "a version may be level with a stamp in its own part, but not ahead in any of it" {
-  level = Version.decode(packed("0 11 00 1001 1 10 000"))
-  ahead = Version.decode(packed("0 01 0 00 1010"))
-  expect "{level} {ahead}" == "(1, 0, 4) (0, (0, 0, 2), 0)"
-
+  level = Version.parse("(1, 0, 4)")
+  ahead = Version.parse("(0, (0, 0, 2), 0)")
   var stamp = left_half()
   stamp.event()
   for version in [level, level, Version.empty()] {
@@ -59,8 +52,8 @@ test "a version may be level with a stamp in its own part, but not ahead in any 
 }
 
 test "a stamp that owns nothing may observe anything, and a new seed only the empty version" {
-  seven = Version.decode(packed("1 10 011"))
-  var watcher = Stamp.decode(packed("000 1000"))
+  seven = Version.parse("7")
+  var watcher = Stamp.parse("(0, 0)")
   watcher.observe(seven)
   expect "{watcher}" == "(0, 7)"
 

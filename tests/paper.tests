@@ -3,6 +3,7 @@
 
 import itc { Report, Stamp, Version }
 import random
+import ./bits { packed }
 
 type Id = zero | one | pair(Id, Id)
 type Tree = leaf(Int) | node(Int, Tree, Tree)
@@ -103,6 +104,8 @@ fn tree_text(e: Tree) -> Text {
   }
 }
 
+fn stamp_text(id: Id, e: Tree) -> Text { "({id_text(id)}, {tree_text(e)})" }
+
 fn id_bits(id: Id) -> Text {
   match id {
     :zero => "000"
@@ -129,10 +132,11 @@ fn number_bits(n: Int, b: Int) -> Text {
   if n < 1 << b { "0{n.to_radix(2, b)}" } else { "1{number_bits(n - (1 << b), b + 1)}" }
 }
 
-fn padded(bits: Str) -> Text { bits.pad_end(bits.size.round_up(8), '0') }
-fn bits_of(bytes: [u8]) -> Text { bytes.map(byte => Int(byte).to_radix(2, 8)).join("") }
-
 type Twin { stamp: Stamp, id: Id, tree: Tree }
+
+fn Twin.of(id: Id, tree: Tree) -> Twin {
+  Twin { stamp: Stamp.parse(stamp_text(id, tree)), id, tree }
+}
 
 test "every stamp is the one that the paper's equations give" (seed: u64) {
   var rng = random.new(seed)
@@ -158,19 +162,15 @@ test "every stamp is the one that the paper's equations give" (seed: u64) {
       twin.tree = event(twin.id, twin.tree)
     }
 
-    expect "{twin.stamp}" == "({id_text(twin.id)}, {tree_text(twin.tree)})"
-    expect bits_of(twin.stamp.encode()) == padded(id_bits(twin.id) + tree_bits(twin.tree))
-    expect bits_of(twin.stamp.version.encode()) == padded(tree_bits(twin.tree))
+    expect "{twin.stamp}" == stamp_text(twin.id, twin.tree)
+    expect twin.stamp.encode() == packed(id_bits(twin.id) + tree_bits(twin.tree))
+    expect twin.stamp.version.encode() == packed(tree_bits(twin.tree))
     expect "{Stamp.decode(twin.stamp.encode())}" == "{twin.stamp}"
     expect Stamp.parse("{twin.stamp}").encode() == twin.stamp.encode()
     expect Version.parse("{twin.stamp.version}") == twin.stamp.version
     expect Report.parse("{twin.stamp.report()}") == twin.stamp.report()
     twins.push(twin)
   }
-}
-
-fn bytes_of(bits: Str) -> List<u8> {
-  padded(bits).bytes.chunks(8).map(byte => u8(byte.parse_digits(2) else panic("not bits")))
 }
 
 // These are seldom in their simplest form.
@@ -209,15 +209,15 @@ test "any stamp from another writer is simplified, and carries on as the paper s
   var rng = random.new(seed)
   written_id = random_id(edit rng, 4)
   written_tree = random_tree(edit rng, 4)
-  bytes = bytes_of(id_bits(written_id) + tree_bits(written_tree))
+  bytes = packed(id_bits(written_id) + tree_bits(written_tree))
   for size in 0..bytes.size { expect Stamp.decode(bytes[..size]) fails :truncated }
   expect Stamp.decode(bytes + [0]) fails :trailing_data
 
   id = simplest_id(written_id)
   var stamp = Stamp.decode(bytes), tree = simplest_tree(written_tree)
   for _ in 0..3 {
-    expect "{stamp}" == "({id_text(id)}, {tree_text(tree)})"
-    expect stamp.encode() == bytes_of(id_bits(id) + tree_bits(tree))
+    expect "{stamp}" == stamp_text(id, tree)
+    expect stamp.encode() == packed(id_bits(id) + tree_bits(tree))
     if id is :zero { return }
     stamp.event()
     tree = event(id, tree)
@@ -245,7 +245,7 @@ test "any typed text is read in its simplest form, however it's spaced" (seed: u
   var rng = random.new(seed)
   id = random_id(edit rng, 4)
   tree = random_tree(edit rng, 4)
-  typed = "({id_text(id)}, {tree_text(tree)})"
+  typed = stamp_text(id, tree)
   version = tree_text(simplest_tree(tree))
   stamp = "({id_text(simplest_id(id))}, {version})"
   expect "{Version.parse(respaced(edit rng, tree_text(tree)))}" == version
@@ -272,10 +272,10 @@ fn random_twin(edit rng: random.Rng) -> Twin {
   (id_levels, tree_levels) = (rng.below(twin_levels + 1), rng.below(twin_levels + 1))
   id = simplest_id(random_id(edit rng, id_levels))
   tree = simplest_tree(random_tree(edit rng, tree_levels))
-  Twin { stamp: Stamp.decode(bytes_of(id_bits(id) + tree_bits(tree))), id, tree }
+  Twin.of(id, tree)
 }
 
-fn Twin.is_in_step(self) -> Bool { "{@stamp}" == "({id_text(@id)}, {tree_text(@tree)})" }
+fn Twin.is_in_step(self) -> Bool { "{@stamp}" == stamp_text(@id, @tree) }
 
 fn Twin.overlaps(self, other: Twin) -> Bool {
   (ours, theirs) = (owned_cells(@id, cells), owned_cells(other.id, cells))
@@ -331,8 +331,7 @@ fn random_roll_call(edit rng: random.Rng) -> List<Twin> {
     group = rng.below(5)
     if group == 4 { return stranger }
     id = id_of_cells(groups.map(owner => owner == group))
-    tree = stranger.tree
-    Twin { stamp: Stamp.decode(bytes_of(id_bits(id) + tree_bits(tree))), id, tree }
+    Twin.of(id, stranger.tree)
   })
 }
 

@@ -1,7 +1,6 @@
 // Writing off lost copies: reports, and reclaiming what nobody reported.
 
 import itc { ImpossibleHistory, Overlap, Report, Stamp, Version }
-import ./bits { packed }
 
 // The phone has seen the tablet's two events, and the laptop only its own.
 fn laptop_phone_and_tablet() -> (Stamp, Stamp, Stamp) {
@@ -15,13 +14,6 @@ fn laptop_phone_and_tablet() -> (Stamp, Stamp, Stamp) {
   (laptop, phone, tablet)
 }
 
-fn owner_of_nothing() -> Stamp {
-  var seed = Stamp.seed()
-  var stamp = seed.fork()
-  seed.join(edit stamp)
-  stamp
-}
-
 test "a report says what its stamp owned and had seen, even after the stamp moves on" {
   var (_, phone, _) = laptop_phone_and_tablet()
   report = phone.report()
@@ -31,12 +23,12 @@ test "a report says what its stamp owned and had seen, even after the stamp move
   phone.event()
   _ = phone.fork()
   expect "{report}" == "report ((0, (1, 0)), (0, 0, (0, 0, 2)))"
-  expect "{owner_of_nothing().report()}" == "report (0, 0)"
+  expect "{Stamp.parse("(0, 0)").report()}" == "report (0, 0)"
 }
 
 test "a report reads back, and no reader takes it for another kind, or another kind for it" {
   (_, phone, _) = laptop_phone_and_tablet()
-  for stamp in [Stamp.seed(), owner_of_nothing(), phone] {
+  for stamp in [Stamp.seed(), Stamp.parse("(0, 0)"), phone] {
     bytes = stamp.report().encode()
     expect Report.decode(bytes) == stamp.report()
     expect bytes.size == stamp.encode().size + 1
@@ -98,12 +90,10 @@ test "a copy that was only silent can't come back, but what was heard of it is s
 }
 
 test "a report may be ahead in another report's part, but not in the reclaimer's" {
-  var stamp = Stamp.decode(packed("10 001  1000"))
-  ahead = Stamp.decode(packed("01 001  0 01 1010")).report()
-  third = Stamp.decode(packed("01 10 001  1000")).report()
-  fourth = Stamp.decode(packed("01 01 001  0 00 0 01 1001")).report()
-  expect "{ahead} {third}" == "report ((0, 1), (0, 2, 0)) report ((0, (1, 0)), 0)"
-  expect "{fourth}" == "report ((0, (0, 1)), (0, 0, (0, 1, 0)))"
+  var stamp = Stamp.parse("((1, 0), 0)")
+  ahead = Report.parse("report ((0, 1), (0, 2, 0))")
+  third = Report.parse("report ((0, (1, 0)), 0)")
+  fourth = Report.parse("report ((0, (0, 1)), (0, 0, (0, 1, 0)))")
 
   expect stamp.reclaim([ahead]) fails ImpossibleHistory {}
   expect "{stamp}" == "((1, 0), 0)"
@@ -117,8 +107,8 @@ test "a report may be ahead in another report's part, but not in the reclaimer's
 }
 
 test "when every stamp is lost, one that owns nothing carries on from a stored version" {
-  stored = Version.decode(packed("0 10 1001 0 00 1 10 000"))
-  var stamp = owner_of_nothing()
+  stored = Version.parse("(0, 1, (0, 0, 4))")
+  var stamp = Stamp.parse("(0, 0)")
   stamp.observe(stored)
   expect stamp.reclaim([])
   expect "{stamp}" == "(1, (0, 1, (0, 0, 4)))"

@@ -140,7 +140,7 @@ test "with no limit passed, a roll call works at 1,000 levels" (seed: u64) {
   sent = Report.decode(survivor.report().encode())
   expect sent == survivor.report() and "{sent}" == "report {survivor}"
 
-  var reclaimer = Stamp.decode(packed("000 1000"))
+  var reclaimer = Stamp.parse("(0, 0)")
   expect reclaimer.reclaim([sent, survivor.report()])
   expect "{Stamp.decode(reclaimer.encode())}" == "{reclaimer}"
   reclaimer.join(edit survivor)
