@@ -1,5 +1,5 @@
 import itc { Report, Stamp, Version, max_levels }
-import ./bits { packed }
+import ./helpers/bits { packed }
 
 // 2^63 - 1 is the fourth of the numbers that have 63 bits.
 fn largest_count() -> Text { "1 {"1".repeat(61)} 0 {"0".repeat(61)}11" }

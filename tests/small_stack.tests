@@ -3,7 +3,7 @@
 
 import itc { ParseError, Report, Stamp, Version }
 import random
-import ./bits { packed }
+import ./helpers/bits { packed }
 
 const depth_limit = 1_000
 
