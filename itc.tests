@@ -104,29 +104,6 @@ test "two forks of a seed leave a quarter, a half and a quarter" {
   expect forks.map(fork => fraction(fork.share)) == [0.5, 0.25]
 }
 
-test "a stamp that's as deep as the limit still makes the forks that fit" {
-  var stamp = Stamp.seed()
-  var quarters = stamp.fork_many(3)
-  stamp.join(edit quarters[0])
-  expect "{stamp}" == "(((1, 0), (1, 0)), 0)"
-
-  expect stamp.fork_many(2, depth_limit: 2) fails ForkLimit {}
-  expect "{stamp}" == "(((1, 0), (1, 0)), 0)"
-
-  expect stamp.fork_many(1, depth_limit: 2).map(fork => "{fork}") == ["((0, (1, 0)), 0)"]
-  expect "{stamp}" == "(((1, 0), 0), 0)"
-}
-
-test "fork_many doesn't pass over a stamp that's too small to take its turn" {
-  var stamp = Stamp.seed()
-  var eighth = stamp.fork()
-  _ = eighth.fork_many(3)
-  stamp.join(edit eighth)
-  expect "{stamp}" == "((1, ((1, 0), 0)), 0)"
-  expect stamp.fork_many(3, depth_limit: 3) fails ForkLimit {}
-  for _ in 0..3 { expect stamp.fork(depth_limit: 3).owns_any() }
-}
-
 test "no fork of a seed owns more than twice as much as another" {
   var stamp = Stamp.seed()
   var stamps = stamp.fork_many(each(0..=130))

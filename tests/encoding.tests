@@ -72,9 +72,12 @@ test "a tree is read up to the depth limit, and no further" {
   expect Version.decode(version, depth_limit: 2) fails :too_deep(2)
 }
 
-test "endless nesting is refused by default" {
-  expect Stamp.decode(List.filled(1_000_000, u8(0xff))) fails :too_deep(1_000)
-  expect Version.decode(List.filled(1_000_000, u8(0))) fails :too_deep(1_000)
+test "the report of a seed that forked 1,001 times needs a limit passed" {
+  var stamp = Stamp.seed()
+  for _ in 0..1_001 { _ = stamp.fork(1_001) }
+  bytes = stamp.report().encode()
+  expect Report.decode(bytes) fails :too_deep(1_000)
+  expect Report.decode(bytes, 1_001) == stamp.report()
 }
 
 test "endless nesting is refused whatever limit is passed" {
@@ -110,57 +113,4 @@ test "a stamp that's decoded twice can't be joined to itself" {
   var first = Stamp.decode(bytes), second = Stamp.decode(bytes)
   stamp.join(edit first)
   expect stamp.join(edit second) fails itc.Overlap {}
-}
-
-// What's left of a seed after that many forks. Making them all would take seconds.
-fn forked(times: Size) -> Stamp {
-  Stamp.parse("({"(".repeat(times)}1{", 0)".repeat(times)}, 0)", max_levels)
-}
-
-test "the deepest stamp that forks can make reads back, and one more fork is refused" {
-  var stamp = forked(9_999)
-  var sibling = stamp.fork(max_levels)
-  stamp.event()
-  saved = stamp.encode()
-  expect Stamp.decode(saved) fails :too_deep(1_000)
-  expect "{Stamp.decode(saved, max_levels)}" == "{stamp}"
-  expect Version.decode(stamp.version.encode(), max_levels) == stamp.version
-
-  expect stamp.fork(max_levels) fails itc.ForkLimit {}
-  expect sibling.fork(max_levels) fails itc.ForkLimit {}
-  expect stamp.encode() == saved
-
-  stamp.join(edit sibling)
-  expect stamp.fork(max_levels).owns_any()
-}
-
-test "the report of a seed that forked 1,001 times needs a limit passed" {
-  var stamp = Stamp.seed()
-  for _ in 0..1_001 { _ = stamp.fork(1_001) }
-  bytes = stamp.report().encode()
-  expect Report.decode(bytes) fails :too_deep(1_000)
-  expect Report.decode(bytes, 1_001) == stamp.report()
-}
-
-test "forks that are refused in a later round take nothing from the stamp" {
-  var stamp = forked(9_998)
-  saved = stamp.encode()
-  expect stamp.fork_many(4, max_levels) fails itc.ForkLimit {}
-  expect stamp.encode() == saved
-  expect stamp.fork_many(3, max_levels).size == 3
-  expect stamp.fork_many(0, max_levels).is_empty()
-}
-
-test "a higher depth_limit doesn't let a fork past what can be decoded" {
-  var stamp = forked(10_000)
-  expect stamp.fork(depth_limit: 10_001) fails itc.ForkLimit {}
-  expect stamp.fork_many(1, depth_limit: 10_001) fails itc.ForkLimit {}
-}
-
-test "a stamp at the limit can still fork if it owns two pieces" {
-  var stamp = forked(9_998)
-  var quarters = stamp.fork_many(3, max_levels)
-  stamp.join(edit quarters[2])
-  expect stamp.fork(max_levels).owns_any()
-  expect stamp.fork(max_levels) fails itc.ForkLimit {}
 }

@@ -33,12 +33,12 @@ test "no other kind of space or digit is read" {
   expect Version.parse("1{odd}") fails ParseError { problem: :malformed, position: 1 }
 }
 
-test "the largest count is read" {
+test "the largest count is read from text exactly, on all targets" {
   text = each("9223372036854775807", "(9223372036854775806, 0, 1)")
   expect "{Version.parse(text)}" == text
 }
 
-test "a number that takes a count past the largest is refused at its first digit" {
+test "a count that's too large is refused at its number's first digit, on all targets" {
   (text, at) = each(
     ("9223372036854775808", 0),
     ("9".repeat(1_000), 0),
