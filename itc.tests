@@ -1,11 +1,4 @@
-// How much of the interval a share owns.
-fn fraction(share: Share) -> F64 {
-  match share {
-    :nothing => 0.0
-    :whole => 1.0
-    :split(left, right) => (fraction(left) + fraction(right)) / 2.0
-  }
-}
+// The everyday calls, worked by hand. tests/ has a file for each of the other subjects.
 
 test "copies that change apart are concurrent until one hears from the other" {
   var laptop = Stamp.seed()
@@ -44,17 +37,6 @@ test "a join hands over the ownership, and the stamp that gave it up records not
   expect not phone.fork().owns_any()
 }
 
-test "stamps that overlap aren't joined, and both carry on as they were" {
-  var first = Stamp.seed(), second = Stamp.seed()
-  var half = second.fork()
-  half.event()
-  expect first.join(edit half) fails Overlap {}
-  expect first.owns_all() and first.version == Version.empty()
-
-  second.join(edit half)
-  expect second.owns_all() and second.version != Version.empty()
-}
-
 test "an event is refused at the largest count" {
   last = Version { counts: :flat(Int.max_value()) }
   var stamp = Stamp { share: :whole, version: last }
@@ -90,6 +72,15 @@ test "a run that's worked by hand ends with the seed's shape again" {
   expect "{a}" == "(1, 2)"
 }
 
+// How much of the interval a share owns.
+fn fraction(share: Share) -> F64 {
+  match share {
+    :nothing => 0.0
+    :whole => 1.0
+    :split(left, right) => (fraction(left) + fraction(right)) / 2.0
+  }
+}
+
 test "three forks of a seed leave four quarters" {
   var stamp = Stamp.seed()
   forks = stamp.fork_many(3)
@@ -113,7 +104,7 @@ test "no fork of a seed owns more than twice as much as another" {
   expect fractions.all(a => fractions.all(b => a <= 2.0 * b))
 }
 
-test "any number of them are small, can record events and join back into the whole" {
+test "any number of stamps from fork_many are small, record events and join back into the whole" {
   count = each(0, 1, 2, 6, 7, 8, 1000)
   var stamp = Stamp.seed()
   var forks = stamp.fork_many(count)
@@ -124,34 +115,6 @@ test "any number of them are small, can record events and join back into the who
   }
 
   expect stamp.owns_all()
-}
-
-test "a copy that's replaced by its fork gets deeper each time, if it's joined into a third" {
-  var home = Stamp.seed()
-  var worker = home.fork()
-  for _ in 1..20 {
-    var leaving = worker
-    worker = leaving.fork(depth_limit: 20)
-    home.join(edit leaving)
-  }
-
-  expect worker.fork(depth_limit: 20) fails ForkLimit {}
-
-  // Joining it and forking again gives it a large share back.
-  home.join(edit worker)
-  expect "{home.fork()}" == "((0, 1), 0)"
-}
-
-test "a copy that's replaced by its fork gets no deeper, if it's joined into that fork" {
-  var home = Stamp.seed()
-  var worker = home.fork()
-  for _ in 0..100 {
-    var leaving = worker
-    worker = leaving.fork(depth_limit: 2)
-    worker.join(edit leaving)
-  }
-
-  expect "{worker}" == "((0, 1), 0)"
 }
 
 test "a refusal says why, and names its limit" {

@@ -87,33 +87,6 @@ fn churn(rounds: Size) -> Text {
   "{rounds} copies come and go among {copies}, and the largest stamp has {largest} bytes"
 }
 
-// Every fork records an event, and every second one is lost. The rest each report that many times.
-fn wide_roll_call(copies: Size, times: Size) -> Text {
-  var first = Stamp.seed(), survivors = List<Stamp>(), reports = List<Report>()
-  var forks = first.fork_many(copies)
-  for edit stamp in forks { stamp.event() }
-  for i, stamp in take forks {
-    if i % 2 == 0 { survivors.push(stamp) }
-  }
-
-  for _ in 0..times {
-    for stamp in survivors { reports.push(Report.decode(stamp.report().encode())) }
-  }
-
-  start = Clock.monotonic()
-  check(first.reclaim(reports), "the lost forks are written off")
-  elapsed = Clock.monotonic() - start
-  check(elapsed <= 10s, "a wide roll call takes at most 10 seconds")
-
-  for edit stamp in survivors {
-    check(first.compare(stamp) == :after, "the reclaimer has seen every report")
-    first.join(edit stamp)
-  }
-
-  check(first.owns_all(), "the survivors own everything")
-  "{survivors.size} survivors give {reports.size} reports, and reclaiming takes {elapsed}"
-}
-
 // In each round one copy forks, one changes, one observes another, and one leaves. A tenth of those
 // are lost, and a roll call writes them off after every 100th round.
 fn churn_with_losses(rounds: Size, seed: u64) -> Text {
@@ -158,6 +131,5 @@ fn main() {
   timed(() => wide(100_000))
   timed(() => deep())
   timed(() => churn(100_000))
-  for times in [1, 3] { timed(() => wide_roll_call(99_999, times)) }
   for seed in 1..=5 { timed(() => churn_with_losses(10_000, u64(seed))) }
 }

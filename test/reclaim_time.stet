@@ -1,4 +1,5 @@
-// Times `reclaim` on many reports beside a large tree, whatever they hold and in any order.
+// Times `reclaim` on a true roll call of many copies, and on made-up reports beside a large tree,
+// whatever they hold and in any order.
 
 import itc { Report, Stamp }
 import random
@@ -10,6 +11,33 @@ const high = 1_000_000
 const most_time_over_size = 30.0
 
 type Sequence = rising | falling | shuffled
+
+// Every fork records an event, and every second one is lost. The rest each report that many times.
+fn wide_roll_call(copies: Size, times: Size) {
+  var first = Stamp.seed(), survivors = List<Stamp>(), reports = List<Report>()
+  var forks = first.fork_many(copies)
+  for edit stamp in forks { stamp.event() }
+  for i, stamp in take forks {
+    if i % 2 == 0 { survivors.push(stamp) }
+  }
+
+  for _ in 0..times {
+    for stamp in survivors { reports.push(Report.decode(stamp.report().encode())) }
+  }
+
+  start = Clock.monotonic()
+  check(first.reclaim(reports), "the lost forks are written off")
+  elapsed = Clock.monotonic() - start
+  Console.print("{reports.size} reports from {survivors.size} survivors: {elapsed}")
+  check(elapsed <= 10s, "a wide roll call takes at most 10 seconds")
+
+  for edit stamp in survivors {
+    check(first.compare(stamp) == :after, "the reclaimer has seen every report")
+    first.join(edit stamp)
+  }
+
+  check(first.owns_all(), "the survivors own everything")
+}
 
 fn arrange(edit reports: List<Report>, sequence: Sequence) {
   var rng = random.new(1)
@@ -133,6 +161,7 @@ fn any_reports(holder: Holder, pieces: Pieces, raised: Raised) {
 }
 
 fn main() {
+  for times in [1, 3] { wide_roll_call(99_999, times) }
   for holder in Holder.all {
     for pieces in Pieces.all {
       for raised in Raised.all { any_reports(holder, pieces, raised) }

@@ -241,9 +241,9 @@ fn check_run(steps: [Step]) {
   expect all.owns_all()
 }
 
-test "no part ever has two owners" (steps: Steps) { check_run(steps) }
+test "no part ever has two owners, wherever the devices stop" (steps: Steps) { check_run(steps) }
 
-test "nor does it in a long run" (seed: u64) {
+test "no part has two owners in a long run of devices that may stop" (seed: u64) {
   var rng = random.new(seed)
   check_run(List.filled_by(100, _ => {
     (pick, form) = (u8(rng.below(256)), Form.all[rng.below(2)])

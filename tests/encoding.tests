@@ -4,7 +4,7 @@ import ./helpers/bits { packed }
 // 2^63 - 1 is the fourth of the numbers that have 63 bits.
 fn largest_count() -> Text { "1 {"1".repeat(61)} 0 {"0".repeat(61)}11" }
 
-test "the format, worked by hand" {
+test "a stamp, a version and a report have the bits that are worked out by hand" {
   var stamp = Stamp.seed()
   expect stamp.encode() == packed("001 1 0 00")
 
@@ -46,7 +46,7 @@ test "a stamp that's cut short anywhere is refused" {
   for size in 0..bytes.size { expect Stamp.decode(bytes[..size]) fails :truncated }
 }
 
-test "anything after the end is refused" {
+test "bytes with anything but padding after the last tree are refused" {
   expect Stamp.decode(packed("001 1000 1")) fails :trailing_data
   expect Stamp.decode(packed("001 1000 0 00000000")) fails :trailing_data
   expect Version.decode(packed("1000 0100")) fails :trailing_data
@@ -105,12 +105,4 @@ test "after its tag, a report is read or refused just as a stamp is" (bytes: Lis
     expect Stamp.decode(tagged, limit) fails :malformed
     expect Version.decode(tagged, limit) fails :malformed
   }
-}
-
-test "a stamp that's decoded twice can't be joined to itself" {
-  var stamp = Stamp.seed()
-  bytes = stamp.fork().encode()
-  var first = Stamp.decode(bytes), second = Stamp.decode(bytes)
-  stamp.join(edit first)
-  expect stamp.join(edit second) fails itc.Overlap {}
 }

@@ -99,7 +99,7 @@ const samples: List<Text> = [
 
 const typos: List<Char> = "(),0129 \t\r\nrt-é".char_list()
 
-test "a text with any one slip, or cut short anywhere, gets the model's answer" {
+test "a text with any one slip, or cut short anywhere, is read or refused as the grammar says" {
   chars = each(samples).char_list()
   limit = each(1, 1_000)
   for at in 0..=chars.size {
@@ -122,4 +122,6 @@ test "a text with several slips fails at the first" (seed: u64) {
   }
 }
 
-test "any text gets the model's answer" (text: Text) { check_every_reader(text, 1_000) }
+test "any text is read or refused as the grammar says" (text: Text) {
+  check_every_reader(text, 1_000)
+}

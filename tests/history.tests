@@ -147,7 +147,7 @@ fn check_run(steps: [Step]) {
 
 test "comparisons agree with the true history" (steps: List<Step>) { check_run(steps) }
 
-test "they still agree in a long run with many copies" (seed: u64) {
+test "comparisons are true in a long run with many copies" (seed: u64) {
   var rng = random.new(seed)
   check_run(List.filled_by(200, _ => {
     (a, b) = (u8(rng.below(256)), u8(rng.below(32)))
@@ -160,7 +160,7 @@ test "they still agree in a long run with many copies" (seed: u64) {
   }))
 }
 
-test "they still agree when stamps are saved and restored, and versions are sent" (seed: u64) {
+test "comparisons are true when stamps are saved and restored, and versions are sent" (seed: u64) {
   var rng = random.new(seed)
   check_run(List.filled_by(200, _ => {
     (a, b) = (u8(rng.below(256)), u8(rng.below(32)))
@@ -174,7 +174,7 @@ test "they still agree when stamps are saved and restored, and versions are sent
   }))
 }
 
-test "they still agree when copies are lost, and written off by roll calls" (seed: u64) {
+test "comparisons are true when copies are lost, and written off by roll calls" (seed: u64) {
   var rng = random.new(seed)
   check_run(List.filled_by(200, _ => {
     (a, b) = (u8(rng.below(256)), u8(rng.below(32)))

@@ -1,4 +1,5 @@
-// Histories that can't be true: old saves, other seeds and damaged bytes.
+// Histories that can't be true: old saves, saves that are read twice, other seeds and damaged
+// bytes.
 
 import itc { ImpossibleHistory, Overlap, Stamp, Version }
 
@@ -68,4 +69,23 @@ test "stamps that overlap fail with Overlap, even if one is ahead in the other's
   second.event()
   expect first.join(edit second) fails Overlap {}
   expect second.join(edit first) fails Overlap {}
+}
+
+test "stamps that overlap aren't joined, and both carry on as they were" {
+  var first = Stamp.seed(), second = Stamp.seed()
+  var half = second.fork()
+  half.event()
+  expect first.join(edit half) fails Overlap {}
+  expect first.owns_all() and first.version == Version.empty()
+
+  second.join(edit half)
+  expect second.owns_all() and second.version != Version.empty()
+}
+
+test "a stamp that's decoded twice can't be joined to itself" {
+  var stamp = Stamp.seed()
+  bytes = stamp.fork().encode()
+  var first = Stamp.decode(bytes), second = Stamp.decode(bytes)
+  stamp.join(edit first)
+  expect stamp.join(edit second) fails Overlap {}
 }

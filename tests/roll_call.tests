@@ -143,7 +143,7 @@ test "a stamp that's on its way keeps its part if it's read and reports" {
   expect order_of_new_events(edit phone, edit laptop) == :concurrent
 }
 
-test "or else it's written off, and never read" {
+test "a stamp that's on its way and doesn't report is written off" {
   var (laptop, phone, _) = laptop_phone_and_message()
   expect laptop.reclaim([phone.report()])
   expect "{laptop}" == "((1, (0, 1)), 0)"

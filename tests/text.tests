@@ -27,7 +27,7 @@ test "a version is malformed at the first character that can't come next" {
   expect Version.parse(text) fails ParseError { problem: :malformed, position: at }
 }
 
-test "no other kind of space or digit is read" {
+test "text with any other space or digit than the notation's is malformed" {
   odd = each("\u{0}", "\u{b}", "\u{c}", "\u{a0}", "\u{feff}", "\u{663}")
   expect Version.parse("(0, {odd}1, 0)") fails ParseError { problem: :malformed, position: 4 }
   expect Version.parse("1{odd}") fails ParseError { problem: :malformed, position: 1 }

@@ -1,6 +1,6 @@
 // Copies that come and go as README.md advises, and the figures that it gives for them.
 
-import itc { Stamp }
+import itc { ForkLimit, Stamp }
 import random
 
 test "a relay stays small if each worker joins its predecessor before it forks" {
@@ -27,11 +27,11 @@ test "workers that fork their successors, and are joined into a server, stop at 
     worker = successor
   }
 
-  expect worker.fork() fails itc.ForkLimit {}
+  expect worker.fork() fails ForkLimit {}
   expect server.encode().size / 100 == 17
 }
 
-test "they stay small if the server forks each successor" {
+test "workers stay small if the server that they're joined into forks each successor" {
   var server = Stamp.seed()
   var worker = server.fork()
   for _ in 0..10_000 {
@@ -41,6 +41,34 @@ test "they stay small if the server forks each successor" {
     worker = successor
     expect server.encode().size <= 16 and worker.encode().size <= 16
   }
+}
+
+test "a copy that's replaced by its fork gets deeper each time, if it's joined into a third" {
+  var home = Stamp.seed()
+  var worker = home.fork()
+  for _ in 1..20 {
+    var leaving = worker
+    worker = leaving.fork(depth_limit: 20)
+    home.join(edit leaving)
+  }
+
+  expect worker.fork(depth_limit: 20) fails ForkLimit {}
+
+  // Joining it and forking again gives it a large share back.
+  home.join(edit worker)
+  expect "{home.fork()}" == "((0, 1), 0)"
+}
+
+test "a copy that's replaced by its fork gets no deeper, if it's joined into that fork" {
+  var home = Stamp.seed()
+  var worker = home.fork()
+  for _ in 0..100 {
+    var leaving = worker
+    worker = leaving.fork(depth_limit: 2)
+    worker.join(edit leaving)
+  }
+
+  expect "{worker}" == "((0, 1), 0)"
 }
 
 const most_copies = 5
@@ -90,7 +118,7 @@ test "a stamp has fewer levels than there have been copies at once" (steps: List
   check_run(steps)
 }
 
-test "it still does in a long run" (seed: u64) {
+test "in a long run, a stamp has fewer levels than there have been copies at once" (seed: u64) {
   var rng = random.new(seed)
   check_run(List.filled_by(500, _ => {
     pick = u8(rng.below(256))
