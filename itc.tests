@@ -23,6 +23,13 @@ test "a version stays as it was when its stamp moves on" {
   expect earlier.compare(stamp.version) == :before
 }
 
+test "two versions merge, in either order, into one that's after both" {
+  (a, b) = (Version.parse("(0, 3, 0)"), Version.parse("(1, 0, (0, 0, 4))"))
+  merged = each(a.merged(b), b.merged(a))
+  expect "{merged}" == "(1, 2, (0, 0, 4))"
+  expect merged.compare(a) == :after and merged.compare(b) == :after
+}
+
 test "a join hands over the ownership, and the stamp that gave it up records nothing more" {
   var laptop = Stamp.seed()
   var phone = laptop.fork()
@@ -42,6 +49,12 @@ test "an event is refused at the largest count" {
   var stamp = Stamp { share: :whole, version: last }
   expect stamp.event() fails :count_limit
   expect stamp.version == last
+}
+
+test "an event passes over the cheapest place if that's at the largest count" {
+  var stamp = Stamp.parse("(((1, 0), 1), (0, 0, 9223372036854775807))")
+  stamp.event()
+  expect "{stamp}" == "(((1, 0), 1), (0, (0, 1, 0), 9223372036854775807))"
 }
 
 test "a run that's worked by hand ends with the seed's shape again" {
@@ -123,6 +136,8 @@ test "a refusal says why, and names its limit" {
   expect "{ImpossibleHistory {}}".ends_with("an old save, another seed or damaged bytes")
   expect "{ForkLimit {}}"
     == "the fork would make a stamp deeper than the depth_limit, which is 10000 at most"
+  expect "{EventError.owns_nothing}"
+    == "the stamp owns no part of the interval, as it was joined into another"
   expect "{EventError.count_limit}".ends_with("has reached 9223372036854775807")
   expect "{DecodeError.too_deep(7)}" == "a tree is deeper than the depth_limit of 7"
 }

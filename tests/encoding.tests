@@ -57,6 +57,16 @@ test "a tree in a count's place is refused" {
   expect Version.decode(packed("0 11 00  0 00 1001  1001")) fails :malformed
 }
 
+test "bytes that are refused as a version get a message that says why" {
+  (bytes, message): (List<u8>, Str) = each(
+    ([], "the bytes end in the middle of a tree"),
+    ([0x80, 0x00], "there's more data after the last tree"),
+    ([0x2e, 0x30], "the bytes hold another kind of value, or a tree where a count should be"),
+    (List.filled(25, 0xff), "a count is over 9223372036854775807"),
+  )
+  expect ("{Version.decode(bytes)}" catch error { "{error}" }) == message
+}
+
 test "a stamp that wasn't in its simplest form is simplified" {
   expect "{Stamp.decode(packed("11 001 001  0 10 1010 1010"))}" == "(1, 2)"
   expect "{Stamp.decode(packed("01 000  0 10 1011 1001"))}" == "(0, (1, 2, 0))"
@@ -70,6 +80,11 @@ test "a tree is read up to the depth limit, and no further" {
   version = packed("000 001 000 1001")
   expect Version.decode(version, depth_limit: 3).encode() == version
   expect Version.decode(version, depth_limit: 2) fails :too_deep(2)
+}
+
+test "with a limit of 0, a stamp is decoded only if it has no split" {
+  expect "{Stamp.decode([0x30], depth_limit: 0)}" == "(1, 0)"
+  expect Stamp.decode([0x8c, 0x00], depth_limit: 0) fails :too_deep(0)
 }
 
 test "the report of a seed that forked 1,001 times needs a limit passed" {

@@ -21,6 +21,12 @@ test "a stamp that's forked up to a limit reads back with that limit, on all tar
   expect "{Stamp.decode(stamp.encode(), limit)}" == "{stamp}"
 }
 
+test "with a limit of 0, a seed can't fork, but may be asked for no forks" {
+  var seed = Stamp.seed()
+  expect seed.fork(depth_limit: 0) fails ForkLimit {}
+  expect seed.fork_many(0, depth_limit: 0).is_empty()
+}
+
 test "a stamp that's over the limit can give away a piece, but can't halve one, on all targets" {
   var stamp = Stamp.seed()
   var eighths = stamp.fork_many(7)
@@ -37,6 +43,14 @@ test "fork_many makes no stamp that's deeper than the limit, on all targets" {
   for fork in stamp.fork_many(7, depth_limit: 3) {
     expect "{Stamp.decode(fork.encode(), depth_limit: 3)}" == "{fork}"
   }
+}
+
+test "a stamp that owns nothing forks within any limit, and still records no event" {
+  var stamp = Stamp.parse("(0, 3)")
+  forks = stamp.fork_many(2, depth_limit: 0)
+  expect "{stamp}" == "(0, 3)"
+  expect forks.map(fork => "{fork}") == ["(0, 3)", "(0, 3)"]
+  expect stamp.event() fails :owns_nothing
 }
 
 test "a stamp that's as deep as the limit still makes the forks that fit" {

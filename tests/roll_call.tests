@@ -53,6 +53,18 @@ test "a stamp reclaims what nobody reported, and can then simplify" {
   expect "{laptop}" == "(1, 2)"
 }
 
+test "a stamp that gains no ownership still takes in the reports' history" {
+  var stamp = Stamp.parse("(0, 3)")
+  expect not stamp.reclaim([Report.parse("report (1, 5)")])
+  expect "{stamp}" == "(0, 5)"
+}
+
+test "a seed gains nothing from a roll call with no reports" {
+  var seed = Stamp.seed()
+  expect not seed.reclaim([])
+  expect "{seed}" == "(1, 0)"
+}
+
 test "a copy may report twice, and the reclaimer may report too, in any order" {
   var (laptop, phone, _) = laptop_phone_and_tablet()
   first = phone.report()

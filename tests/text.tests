@@ -66,6 +66,13 @@ test "a version is read up to the depth limit, and refused at the bracket that p
   expect Version.parse(text, depth_limit: 1) fails ParseError { problem: :too_deep(1), position: 7 }
 }
 
+test "with a limit of 0, a version's text is refused at its first bracket" {
+  expect Version.parse("(0, 1, 0)", depth_limit: 0) fails ParseError {
+    problem: :too_deep(0),
+    position: 0,
+  }
+}
+
 test "an error's description shows its position" {
   expect "{ParseError { problem: :malformed, position: 5 }}"
     == "the text is malformed at position 5"
