@@ -14,18 +14,13 @@
 // stamp.
 
 import ./counts { Count, Counts }
+import ./limits { Levels, levels_allowed }
 import ./shares { Share }
 import ./streams { bits_of, field }
 
 // How many bits the narrowest and the widest numbers have after their zero.
 const narrowest = 2
 const widest = 63
-
-// Trees are walked by recursion, so without a limit a small message from outside could use up the
-// stack. This many levels fit easily on a native program's, but not on JavaScript's or Wasm's.
-pub const max_levels = 10_000
-
-pub type Levels = Int where 0 <= it <= max_levels
 
 // No stamp or version starts with this byte. Whether 001 is read as a share or as a split, counts
 // come next, and 0 11 1 0 has a tree where its number should be.
@@ -211,7 +206,7 @@ pub spec fn Reader.rest(self) -> [Int] { @input.rest() }
 pub fn Reader.new(bytes: [u8], depth_limit: Size) -> Reader {
   claim result.rest() == bits_of(bytes)
 
-  Reader { input: streams.Reader.new(bytes), depth_limit: min(depth_limit, max_levels) }
+  Reader { input: streams.Reader.new(bytes), depth_limit: levels_allowed(depth_limit) }
 }
 
 pub fn Reader.report_tag(edit self) fails DecodeError {

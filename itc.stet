@@ -12,6 +12,7 @@ part proofs/itc
 import ./counts { Counts }
 import ./encoding
 import ./events
+import ./limits { levels_allowed }
 import ./notation { has_report_word, spare_commas }
 import ./points
 import ./shares { Share }
@@ -24,14 +25,12 @@ pub type Point = points.Point
 // `concurrent` if each has an event that the other lacks.
 pub type Order = before | after | equal | concurrent
 
-// The deepest that a stamp or a version can be.
-pub const max_levels = encoding.max_levels
+// The deepest that a stamp, a version or a report can be. A higher `depth_limit` counts as this.
+pub const max_levels = limits.max_levels
 
-// `fork` goes no deeper than its `depth_limit`, so `decode` with the same one can read whatever
-// `encode` writes. This many levels fit on the stack in JavaScript and Wasm too, and on another
-// language's thread of 512 KiB. A native program may pass a higher limit, and one over `max_levels`
-// counts as that.
-pub const default_depth_limit = 1_000
+// The `depth_limit` of `fork`, `fork_many`, `decode` and `parse`, unless another is passed. Only a
+// native Stet program should pass a higher one.
+pub const default_depth_limit = limits.default_depth_limit
 
 // ## Versions
 
@@ -178,7 +177,7 @@ pub fn Stamp.fork(edit self, depth_limit: Size = default_depth_limit) -> Stamp f
     max(@depth(), result.depth()) <= max((old self).depth(), depth_limit)
   }
 
-  (kept, given) = @share.divided(min(depth_limit, max_levels)) else fail ForkLimit {}
+  (kept, given) = @share.divided(levels_allowed(depth_limit)) else fail ForkLimit {}
   @share = kept
   Stamp { share: given, version: @version }
 }

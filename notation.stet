@@ -10,7 +10,7 @@
 part proofs/notation
 
 import ./counts { Count, Counts }
-import ./encoding { Levels, max_levels }
+import ./limits { Levels, levels_allowed }
 import ./shares { Share }
 
 const blanks = ascii_set(" \t\r\n")
@@ -38,7 +38,7 @@ pub ParseError is Shown {
 pub type Reader { bytes: [u8], position: Size, depth_limit: Levels } where position <= bytes.size
 
 pub fn Reader.new(text: Str, depth_limit: Size) -> Reader {
-  Reader { bytes: text.bytes, position: 0, depth_limit: min(depth_limit, max_levels) }
+  Reader { bytes: text.bytes, position: 0, depth_limit: levels_allowed(depth_limit) }
 }
 
 pub fn Reader.report_word(edit self) fails ParseError {
