@@ -1,0 +1,77 @@
+// Versions, stamps and reports as bytes. encoding.stet has the layout.
+
+part of itc
+
+// Equal versions have the same bytes.
+pub fn Version.encode(self) -> List<u8> {
+  var out = streams.Writer.new()
+  encoding.write_counts(edit out, @counts)
+  out.finish()
+}
+
+pub fn Version.decode(bytes: [u8], depth_limit: Size = default_depth_limit) -> Version
+    fails DecodeError {
+  claim if succeeds { result.depth() <= depth_limit }
+  claim if has_report_tag(bytes) { fails }
+  claim never panics except ["deep recursion"]
+  claim terminates
+
+  var input = encoding.Reader.new(bytes, depth_limit)
+  version = Version { counts: input.counts() }
+  input.finish()
+  version
+}
+
+// The bytes carry the stamp's ownership, to be saved or handed to a new copy. To tell another copy
+// what this one has seen, encode its version instead.
+pub fn Stamp.encode(self) -> List<u8> {
+  var out = streams.Writer.new()
+  encoding.write_share(edit out, @share)
+  encoding.write_counts(edit out, @version.counts)
+  out.finish()
+}
+
+// The result replaces the stamp that was encoded, which mustn't have been used since. Otherwise two
+// different events could get the same version.
+pub fn Stamp.decode(bytes: [u8], depth_limit: Size = default_depth_limit) -> Stamp
+    fails DecodeError {
+  claim if succeeds { result.depth() <= depth_limit }
+  claim if has_report_tag(bytes) { fails } by {
+    prove encoding.share_bits(:whole).is_prefix_of(streams.bits_of(bytes))
+  }
+
+  claim never panics except ["deep recursion"]
+  claim terminates
+
+  var input = encoding.Reader.new(bytes, depth_limit)
+  share = input.share()
+  version = Version { counts: input.counts() }
+  input.finish()
+  Stamp { share, version }
+}
+
+// `Stamp.decode` refuses these bytes, so sending them can't make a second owner.
+pub fn Report.encode(self) -> List<u8> {
+  claim has_report_tag(result)
+
+  var out = streams.Writer.new()
+  encoding.write_report_tag(edit out)
+  encoding.write_share(edit out, @share)
+  encoding.write_counts(edit out, @version.counts)
+  out.finish()
+}
+
+pub fn Report.decode(bytes: [u8], depth_limit: Size = default_depth_limit) -> Report
+    fails DecodeError {
+  claim if succeeds { result.depth() <= depth_limit }
+  claim if not has_report_tag(bytes) { fails }
+  claim never panics except ["deep recursion"]
+  claim terminates
+
+  var input = encoding.Reader.new(bytes, depth_limit)
+  input.report_tag()
+  share = input.share()
+  version = Version { counts: input.counts() }
+  input.finish()
+  Report { share, version }
+}

@@ -1,0 +1,118 @@
+// Reports, and taking back the ownership of copies that were lost.
+
+part of itc
+
+// What a stamp owned and had seen at some moment. It only describes that ownership, so it's safe to
+// copy and to send.
+pub type Report { share: Share, pub readonly version: Version }
+  claim @share.is_simplest()
+  claim @share.depth() <= max_levels
+
+pub Report is Equal
+
+pub fn Stamp.report(self) -> Report {
+  claim every point: Point { result.owns(point) == @owns(point) }
+  claim result.version == @version and result.depth() == @depth()
+
+  Report { share: @share, version: @version }
+}
+
+// Takes in the reports' histories, and all that neither this stamp nor any report owns. Returns
+// whether it gained any ownership. It fails if two reports, or a report and this stamp, overlap
+// without owning the same part, or else if this stamp would refuse to observe a report's version.
+//
+// A copy that's only silent is written off too, so README.md's conditions for a sound roll call are
+// up to the caller.
+pub fn Stamp.reclaim(edit self, reports: [Report]) -> Bool fails Overlap | ImpossibleHistory {
+  spec is_overlap = any a in reports {
+    a.clashes_with((old self).report()) or any b in reports { a.clashes_with(b) }
+  }
+
+  spec is_impossible = any report in reports { (old self).rules_out(report.version) }
+
+  claim (fails Overlap) == is_overlap
+  claim (fails ImpossibleHistory) == (is_impossible and not is_overlap)
+  claim if fails { identical(self, old self) }
+  claim if succeeds { @version.is_merge_of(old @version, reports) }
+  claim if succeeds {
+    every point: Point {
+      @owns(point) == ((old self).owns(point) or not is_reported(point, reports))
+    }
+  }
+
+  claim if succeeds {
+    result == any point: Point { @owns(point) and not (old self).owns(point) }
+  }
+
+  claim @depth() <= (old self).depth() or any report in reports { @depth() <= report.depth() }
+
+  others = reported_besides(@share, reports) else fail Overlap {}
+  accounted_for = @share.united(others) else fail Overlap {}
+  heard = @version.merged(merge_of_versions(reports))
+  if @refuses(heard) { fail ImpossibleHistory {} }
+  @share = others.complement()
+  @version = heard
+  prove accounted_for is :whole or not accounted_for.owns(accounted_for.unowned_point())
+  accounted_for is not :whole
+}
+
+// Unites the different shares that were reported, apart from `own`. It's none if they overlap.
+fn reported_besides(own: Share, reports: [Report]) -> Share? {
+  claim (result is none) == any a in reports {
+    any b in reports { a.share != own and b.share != own and a.clashes_with(b) }
+  }
+
+  claim if result is some(all) {
+    every point: Point {
+      all.owns(point) == any report in reports { report.share != own and report.owns(point) }
+    }
+  }
+
+  claim if result is some(all) {
+    all.is_simplest()
+      and (all is :nothing or any report in reports { all.depth() <= report.depth() })
+  }
+
+  var counted = Set.of([own]), others = Share.nothing
+  for at, report in reports {
+    invariant every share: Share {
+      counted.has(share) == (share == own or any i in 0..at { reports[i].share == share })
+    }
+
+    invariant every point: Point {
+      others.owns(point) == any i in 0..at { reports[i].share != own and reports[i].owns(point) }
+    }
+
+    invariant every i in 0..at {
+      every j in 0..at {
+        reports[i].share == own
+          or reports[j].share == own
+          or not reports[i].clashes_with(reports[j])
+      }
+    }
+
+    invariant others.is_simplest()
+
+    if counted.add(report.share) { others = try others.united(report.share) }
+  }
+
+  others
+}
+
+// A merge may walk the whole of both trees, so taking in one report at a time could walk a large
+// tree once for each of them. Merging by halves walks each report's tree only log2(n) times.
+fn merge_of_versions(reports: [Report]) -> Version {
+  decreases reports.size
+
+  claim result.is_merge_of(Version.empty(), reports)
+  claim result.depth() == 0 or any report in reports { result.depth() <= report.depth() }
+
+  match reports {
+    [] => Version.empty()
+    [report] => report.version
+    else => {
+      half = reports.size / 2
+      merge_of_versions(reports[..half]).merged(merge_of_versions(reports[half..]))
+    }
+  }
+}

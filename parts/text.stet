@@ -1,0 +1,78 @@
+// Versions, stamps and reports as text. notation.stet has the grammar.
+
+part of itc
+
+// ## Printing
+
+pub Version is Shown {
+  fn text(self) -> Text {
+    var out = ""
+    @counts.print_to(edit out)
+    out
+  }
+}
+
+pub Stamp is Shown {
+  fn text(self) -> Text { stamp_text(@share, @version) }
+}
+
+fn stamp_text(share: Share, version: Version) -> Text {
+  var owned = ""
+  share.print_to(edit owned)
+  "({owned}, {version})"
+}
+
+pub Report is Shown {
+  fn text(self) -> Text { "report {stamp_text(@share, @version)}" }
+}
+
+// ## Reading
+
+// Reads what a version prints, such as "(0, 1, 0)", with any spacing. Like `decode`, it simplifies
+// what it reads, and refuses a tree that's deeper than `depth_limit`.
+pub fn Version.parse(text: Str, depth_limit: Size = default_depth_limit) -> Version
+    fails ParseError {
+  claim if succeeds { result.depth() <= depth_limit }
+  claim if succeeds {
+    not has_report_word(text) and spare_commas(text, text.size) == 0
+  }
+
+  claim never panics except ["deep recursion"]
+  claim terminates
+
+  var input = notation.Reader.new(text, depth_limit)
+  version = Version { counts: input.counts() }
+  input.finish()
+  version
+}
+
+// Reads what a stamp prints, such as "((1, 0), 2)". The result replaces the stamp that was printed,
+// which mustn't have been used since, so the text may be used only once.
+pub fn Stamp.parse(text: Str, depth_limit: Size = default_depth_limit) -> Stamp fails ParseError {
+  claim if succeeds { result.depth() <= depth_limit }
+  claim if succeeds {
+    not has_report_word(text) and spare_commas(text, text.size) < 0
+  }
+
+  claim never panics except ["deep recursion"]
+  claim terminates
+
+  var input = notation.Reader.new(text, depth_limit)
+  (share, tree) = input.stamp()
+  input.finish()
+  Stamp { share, version: Version { counts: tree } }
+}
+
+// Reads what a report prints, such as "report ((1, 0), 2)", which `Stamp.parse` refuses.
+pub fn Report.parse(text: Str, depth_limit: Size = default_depth_limit) -> Report fails ParseError {
+  claim if succeeds { result.depth() <= depth_limit }
+  claim if succeeds { has_report_word(text) }
+  claim never panics except ["deep recursion"]
+  claim terminates
+
+  var input = notation.Reader.new(text, depth_limit)
+  input.report_word()
+  (share, tree) = input.stamp()
+  input.finish()
+  Report { share, version: Version { counts: tree } }
+}
