@@ -34,11 +34,18 @@ pub const max_levels = limits.max_levels
 // passed. Only a native Stet program should pass a higher one.
 pub const default_depth_limit = limits.default_depth_limit
 
-// The part of the interval that one copy owns, and the events that it has seen. It's unique because
-// a duplicate would own the same part, and the two would give different events the same version.
-pub unique type Stamp { share: Share, pub readonly version: Version }
+// What a stamp or a report owns. Like a Version, it's a tree in its simplest form and within the
+// highest limit. So any Ownership and any Version make a valid pair, and the code for bytes and
+// text handles that pair for both types.
+type Ownership { share: Share }
   claim @share.is_simplest()
   claim @share.depth() <= max_levels
+
+Ownership is Equal
+
+// The part of the interval that one copy owns, and the events that it has seen. It's unique because
+// a duplicate would own the same part, and the two would give different events the same version.
+pub unique type Stamp { ownership: Ownership, pub readonly version: Version }
   // Only a stamp's own events change the counts in the part that it already owns.
   claim every pub method except [event] {
     every point: Point {
@@ -51,7 +58,7 @@ pub unique type Stamp { share: Share, pub readonly version: Version }
 pub fn Stamp.seed() -> Stamp {
   claim every point: Point { result.owns(point) and result.version.at(point) == 0 }
 
-  Stamp { share: :whole, version: Version.empty() }
+  Stamp { ownership: Ownership { share: :whole }, version: Version.empty() }
 }
 
 // Returns a stamp for a new copy, which has the same history and takes some of this one's
@@ -79,9 +86,9 @@ pub fn Stamp.fork(edit self, depth_limit: Size = default_depth_limit) -> Stamp f
     max(@depth(), result.depth()) <= max((old self).depth(), depth_limit)
   }
 
-  (kept, given) = @share.divided(levels_allowed(depth_limit)) else fail ForkLimit {}
-  @share = kept
-  Stamp { share: given, version: @version }
+  (kept, given) = @ownership.share.divided(levels_allowed(depth_limit)) else fail ForkLimit {}
+  @ownership = Ownership { share: kept }
+  Stamp { ownership: Ownership { share: given }, version: @version }
 }
 
 // Returns stamps for `count` new copies. Forking one stamp that many times would make the last of
@@ -119,7 +126,7 @@ pub fn Stamp.fork_many(
   }
 
   // A later round may be refused, so this stamp isn't changed until they're all done.
-  var kept = Stamp { share: copy @share, version: copy @version }, forks = List<Stamp>()
+  var kept = Stamp { ownership: copy @ownership, version: copy @version }, forks = List<Stamp>()
   spec var rounds = 0
   while forks.size < count {
     invariant @is_divided_among(kept, forks)
@@ -146,7 +153,7 @@ pub fn Stamp.fork_many(
     spec rounds += 1
   }
 
-  @share = kept.share
+  @ownership = kept.ownership
   forks
 }
 
@@ -166,7 +173,7 @@ pub fn Stamp.event(edit self) fails EventError {
   }
 
   if not @owns_any() { fail :owns_nothing }
-  raised = events.recorded(@share, @version.counts) else fail EventError.count_limit
+  raised = events.recorded(@ownership.share, @version.counts) else fail EventError.count_limit
   @version = Version { counts: raised }
 }
 
@@ -195,10 +202,10 @@ pub fn Stamp.join(edit self, edit other: Stamp) fails Overlap | ImpossibleHistor
     if succeeds and (old other).owns(point) { @version.at(point) == other.version.at(point) }
   }
 
-  both = @share.united(other.share) else fail Overlap {}
+  both = @ownership.share.united(other.ownership.share) else fail Overlap {}
   if @refuses(other.version) or other.refuses(@version) { fail ImpossibleHistory {} }
-  @share = both
-  other.share = :nothing
+  @ownership = Ownership { share: both }
+  other.ownership = Ownership { share: :nothing }
   @version = @version.merged(other.version)
 }
 
@@ -218,7 +225,7 @@ pub fn Stamp.observe(edit self, version: Version) fails ImpossibleHistory {
 fn Stamp.refuses(self, version: Version) -> Bool {
   claim result == @rules_out(version)
 
-  not version.counts.is_at_most_in(@version.counts, @share)
+  not version.counts.is_at_most_in(@version.counts, @ownership.share)
 }
 
 pub fn Stamp.compare(self, other: Stamp) -> Order { @version.compare(other.version) }
@@ -226,17 +233,17 @@ pub fn Stamp.compare(self, other: Stamp) -> Order { @version.compare(other.versi
 // Whether the stamp owns some of the interval, which it needs in order to record an event.
 pub fn Stamp.owns_any(self) -> Bool {
   claim result == any point: Point { @owns(point) } by {
-    prove result == @owns(@share.owned_point())
+    prove result == @owns(@ownership.share.owned_point())
   }
 
-  @share is not :nothing
+  @ownership.share is not :nothing
 }
 
 // Whether every other stamp has been joined back into this one.
 pub fn Stamp.owns_all(self) -> Bool {
   claim result == every point: Point { @owns(point) } by {
-    prove result == @owns(@share.unowned_point())
+    prove result == @owns(@ownership.share.unowned_point())
   }
 
-  @share is :whole
+  @ownership.share is :whole
 }

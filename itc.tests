@@ -45,8 +45,8 @@ test "a join hands over the ownership, and the stamp that gave it up records not
 }
 
 test "an event is refused at the largest count" {
-  last = Version { counts: :flat(Int.max_value()) }
-  var stamp = Stamp { share: :whole, version: last }
+  var stamp = Stamp.parse("(1, 9223372036854775807)")
+  last = stamp.version
   expect stamp.event() fails :count_limit
   expect stamp.version == last
 }
@@ -104,15 +104,15 @@ test "three forks of a seed leave four quarters" {
 test "two forks of a seed leave a quarter, a half and a quarter" {
   var stamp = Stamp.seed()
   forks = stamp.fork_many(2)
-  expect fraction(stamp.share) == 0.25
-  expect forks.map(fork => fraction(fork.share)) == [0.5, 0.25]
+  expect fraction(stamp.ownership.share) == 0.25
+  expect forks.map(fork => fraction(fork.ownership.share)) == [0.5, 0.25]
 }
 
 test "no fork of a seed owns more than twice as much as another" {
   var stamp = Stamp.seed()
   var stamps = stamp.fork_many(each(0..=130))
   stamps.push(stamp)
-  fractions = stamps.map(fork => fraction(fork.share))
+  fractions = stamps.map(fork => fraction(fork.ownership.share))
   expect fractions.sum() == 1.0
   expect fractions.all(a => fractions.all(b => a <= 2.0 * b))
 }

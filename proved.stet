@@ -359,6 +359,7 @@ pub fn World.restart(edit self, i: Size) {
 
   claim succeeds
 
+  proof stamp_reads_back_within(@replicas[i].stamp, @depth_limit)
   @replicas[i].stamp = Stamp.decode(@replicas[i].stamp.encode(), @depth_limit)
 }
 
@@ -418,6 +419,7 @@ pub fn World.report(edit self, i: Size) {
 
   claim succeeds
 
+  proof report_reads_back_within(@replicas[i].stamp.report(), @depth_limit)
   report = Report.decode(@replicas[i].stamp.report().encode(), @depth_limit)
   @replicas[i].answers.push(Answer { report, seen: @replicas[i].seen })
 }

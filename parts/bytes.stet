@@ -26,8 +26,7 @@ pub fn Version.decode(bytes: [u8], depth_limit: Size = default_depth_limit) -> V
 // what this one has seen, encode its version instead.
 pub fn Stamp.encode(self) -> List<u8> {
   var out = streams.Writer.new()
-  encoding.write_share(edit out, @share)
-  encoding.write_counts(edit out, @version.counts)
+  write_pair(edit out, @ownership, @version)
   out.finish()
 }
 
@@ -44,10 +43,8 @@ pub fn Stamp.decode(bytes: [u8], depth_limit: Size = default_depth_limit) -> Sta
   claim terminates
 
   var input = encoding.Reader.new(bytes, depth_limit)
-  share = input.share()
-  version = Version { counts: input.counts() }
-  input.finish()
-  Stamp { share, version }
+  (ownership, version) = decode_pair(edit input)
+  Stamp { ownership, version }
 }
 
 // `Stamp.decode` refuses these bytes, so sending them can't make a second owner.
@@ -56,8 +53,7 @@ pub fn Report.encode(self) -> List<u8> {
 
   var out = streams.Writer.new()
   encoding.write_report_tag(edit out)
-  encoding.write_share(edit out, @share)
-  encoding.write_counts(edit out, @version.counts)
+  write_pair(edit out, @ownership, @version)
   out.finish()
 }
 
@@ -70,8 +66,21 @@ pub fn Report.decode(bytes: [u8], depth_limit: Size = default_depth_limit) -> Re
 
   var input = encoding.Reader.new(bytes, depth_limit)
   input.report_tag()
-  share = input.share()
+  (ownership, version) = decode_pair(edit input)
+  Report { ownership, version }
+}
+
+// ## What stamps and reports have in common
+
+fn write_pair(edit out: streams.Writer, ownership: Ownership, version: Version) {
+  encoding.write_share(edit out, ownership.share)
+  encoding.write_counts(edit out, version.counts)
+}
+
+// Reads all the bytes that are left.
+inline fn decode_pair(edit input: encoding.Reader) -> (Ownership, Version) fails DecodeError {
+  ownership = Ownership { share: input.share() }
   version = Version { counts: input.counts() }
   input.finish()
-  Report { share, version }
+  (ownership, version)
 }

@@ -4,9 +4,7 @@ part of itc
 
 // What a stamp owned and had seen at some moment. It only describes that ownership, so it's safe to
 // copy and to send.
-pub type Report { share: Share, pub readonly version: Version }
-  claim @share.is_simplest()
-  claim @share.depth() <= max_levels
+pub type Report { ownership: Ownership, pub readonly version: Version }
 
 pub Report is Equal
 
@@ -14,7 +12,7 @@ pub fn Stamp.report(self) -> Report {
   claim every point: Point { result.owns(point) == @owns(point) }
   claim result.version == @version and result.depth() == @depth()
 
-  Report { share: @share, version: @version }
+  Report { ownership: @ownership, version: @version }
 }
 
 // Takes in the reports' histories, and all that neither this stamp nor any report owns. Returns
@@ -46,25 +44,27 @@ pub fn Stamp.reclaim(edit self, reports: [Report]) -> Bool fails Overlap | Impos
 
   claim @depth() <= (old self).depth() or any report in reports { @depth() <= report.depth() }
 
-  others = reported_besides(@share, reports) else fail Overlap {}
-  accounted_for = @share.united(others) else fail Overlap {}
+  others = reported_besides(@ownership, reports) else fail Overlap {}
+  accounted_for = @ownership.share.united(others) else fail Overlap {}
   heard = @version.merged(merge_of_versions(reports))
   if @refuses(heard) { fail ImpossibleHistory {} }
-  @share = others.complement()
+  @ownership = Ownership { share: others.complement() }
   @version = heard
   prove accounted_for is :whole or not accounted_for.owns(accounted_for.unowned_point())
   accounted_for is not :whole
 }
 
 // Unites the different shares that were reported, apart from `own`. It's none if they overlap.
-fn reported_besides(own: Share, reports: [Report]) -> Share? {
+fn reported_besides(own: Ownership, reports: [Report]) -> Share? {
   claim (result is none) == any a in reports {
-    any b in reports { a.share != own and b.share != own and a.clashes_with(b) }
+    any b in reports {
+      a.ownership != own and b.ownership != own and a.clashes_with(b)
+    }
   }
 
   claim if result is some(all) {
     every point: Point {
-      all.owns(point) == any report in reports { report.share != own and report.owns(point) }
+      all.owns(point) == any report in reports { report.ownership != own and report.owns(point) }
     }
   }
 
@@ -75,25 +75,27 @@ fn reported_besides(own: Share, reports: [Report]) -> Share? {
 
   var counted = Set.of([own]), others = Share.nothing
   for at, report in reports {
-    invariant every share: Share {
-      counted.has(share) == (share == own or any i in 0..at { reports[i].share == share })
+    invariant every ownership: Ownership {
+      counted.has(ownership)
+        == (ownership == own or any i in 0..at { reports[i].ownership == ownership })
     }
 
     invariant every point: Point {
-      others.owns(point) == any i in 0..at { reports[i].share != own and reports[i].owns(point) }
+      others.owns(point)
+        == any i in 0..at { reports[i].ownership != own and reports[i].owns(point) }
     }
 
     invariant every i in 0..at {
       every j in 0..at {
-        reports[i].share == own
-          or reports[j].share == own
+        reports[i].ownership == own
+          or reports[j].ownership == own
           or not reports[i].clashes_with(reports[j])
       }
     }
 
     invariant others.is_simplest()
 
-    if counted.add(report.share) { others = try others.united(report.share) }
+    if counted.add(report.ownership) { others = try others.united(report.ownership.share) }
   }
 
   others

@@ -18,7 +18,14 @@ pub spec fn order_of(is_first_within: Bool, is_second_within: Bool) -> Order {
   if is_first_within { :before } else if is_second_within { :after } else { :concurrent }
 }
 
-pub spec fn Stamp.owns(self, point: Point) -> Bool { @share.owns(point) }
+spec fn Ownership.owns(self, point: Point) -> Bool { @share.owns(point) }
+
+// A stamp or a report is as deep as the deeper of its two trees.
+spec fn depth_of(ownership: Ownership, version: Version) -> Int {
+  max(ownership.share.depth(), version.depth())
+}
+
+pub spec fn Stamp.owns(self, point: Point) -> Bool { @ownership.owns(point) }
 
 pub spec fn Stamp.overlaps(self, other: Stamp) -> Bool {
   any point: Point { @owns(point) and other.owns(point) }
@@ -29,17 +36,17 @@ pub spec fn Stamp.rules_out(self, version: Version) -> Bool {
   any point: Point { @owns(point) and version.at(point) > @version.at(point) }
 }
 
-pub spec fn Stamp.share_depth(self) -> Int { @share.depth() }
+pub spec fn Stamp.share_depth(self) -> Int { @ownership.share.depth() }
 
-pub spec fn Stamp.depth(self) -> Int { max(@share_depth(), @version.depth()) }
+pub spec fn Stamp.depth(self) -> Int { depth_of(@ownership, @version) }
 
 pub spec fn Stamp.is_too_small_to_fork(self, depth_limit: Int) -> Bool {
-  @share.is_one_piece() and @share.depth() >= min(depth_limit, max_levels)
+  @ownership.share.is_one_piece() and @ownership.share.depth() >= min(depth_limit, max_levels)
 }
 
 // Whether each of the forks that `fork_many` has to make would succeed.
 pub spec fn Stamp.has_room_for(self, count: Int, depth_limit: Size) -> Bool {
-  @share.can_divide(count, min(depth_limit, max_levels))
+  @ownership.share.can_divide(count, min(depth_limit, max_levels))
 }
 
 // How many times one stamp has to be doubled to make `count` more.
@@ -62,13 +69,13 @@ pub spec fn Stamp.is_divided_among(self, kept: Stamp, forks: [Stamp]) -> Bool {
 
 // Whether `next` raises some count that the stamp owns, lowers none, and changes no others.
 pub spec fn Stamp.could_record(self, next: Version) -> Bool {
-  events.is_event(@share, @version.counts, next.counts)
+  events.is_event(@ownership.share, @version.counts, next.counts)
 }
 
 // Whether the stamp owned the point when it gave the report.
-pub spec fn Report.owns(self, point: Point) -> Bool { @share.owns(point) }
+pub spec fn Report.owns(self, point: Point) -> Bool { @ownership.owns(point) }
 
-pub spec fn Report.depth(self) -> Int { max(@share.depth(), @version.depth()) }
+pub spec fn Report.depth(self) -> Int { depth_of(@ownership, @version) }
 
 // Whether they overlap without owning exactly the same part.
 pub spec fn Report.clashes_with(self, other: Report) -> Bool {

@@ -13,17 +13,11 @@ pub Version is Shown {
 }
 
 pub Stamp is Shown {
-  fn text(self) -> Text { stamp_text(@share, @version) }
-}
-
-fn stamp_text(share: Share, version: Version) -> Text {
-  var owned = ""
-  share.print_to(edit owned)
-  "({owned}, {version})"
+  fn text(self) -> Text { pair_text(@ownership, @version) }
 }
 
 pub Report is Shown {
-  fn text(self) -> Text { "report {stamp_text(@share, @version)}" }
+  fn text(self) -> Text { "report {pair_text(@ownership, @version)}" }
 }
 
 // ## Reading
@@ -58,9 +52,8 @@ pub fn Stamp.parse(text: Str, depth_limit: Size = default_depth_limit) -> Stamp 
   claim terminates
 
   var input = notation.Reader.new(text, depth_limit)
-  (share, tree) = input.stamp()
-  input.finish()
-  Stamp { share, version: Version { counts: tree } }
+  (ownership, version) = parse_pair(edit input)
+  Stamp { ownership, version }
 }
 
 // Reads what a report prints, such as "report ((1, 0), 2)", which `Stamp.parse` refuses.
@@ -72,7 +65,21 @@ pub fn Report.parse(text: Str, depth_limit: Size = default_depth_limit) -> Repor
 
   var input = notation.Reader.new(text, depth_limit)
   input.report_word()
+  (ownership, version) = parse_pair(edit input)
+  Report { ownership, version }
+}
+
+// ## What stamps and reports have in common
+
+fn pair_text(ownership: Ownership, version: Version) -> Text {
+  var owned = ""
+  ownership.share.print_to(edit owned)
+  "({owned}, {version})"
+}
+
+// Reads all the text that's left.
+inline fn parse_pair(edit input: notation.Reader) -> (Ownership, Version) fails ParseError {
   (share, tree) = input.stamp()
   input.finish()
-  Report { share, version: Version { counts: tree } }
+  (Ownership { share }, Version { counts: tree })
 }

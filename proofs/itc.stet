@@ -41,9 +41,10 @@ proof fn a_round_halves_the_forks(later: Int, rounds: Int) {
 proof fn reports_clash_by_their_trees(a: Report, b: Report) {
   about a.clashes_with(b)
 
-  claim a.clashes_with(b) == (a.share != b.share and a.share.overlaps(b.share))
+  claim a.clashes_with(b)
+    == (a.ownership != b.ownership and a.ownership.share.overlaps(b.ownership.share))
 
   if every point: Point { a.owns(point) == b.owns(point) } {
-    shares.same_points_make_same_tree(a.share, b.share)
+    shares.same_points_make_same_tree(a.ownership.share, b.ownership.share)
   }
 }

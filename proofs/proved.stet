@@ -89,3 +89,16 @@ proof fn unheard_events_are_reported_or_lost(world: World, i: Size, answers: [An
     }
   }
 }
+
+// These two keep the bit layout out of the World's proofs, which otherwise take a long search.
+proof fn stamp_reads_back_within(stamp: Stamp, depth_limit: Size) {
+  require stamp.depth() <= depth_limit
+
+  claim identical(Stamp.decode(stamp.encode(), depth_limit), stamp)
+}
+
+proof fn report_reads_back_within(report: Report, depth_limit: Size) {
+  require report.depth() <= depth_limit
+
+  claim Report.decode(report.encode(), depth_limit) == report
+}

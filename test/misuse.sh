@@ -20,7 +20,7 @@ expect_report 'check: passed' 'var twin = stamp.fork()\n  twin.event()\n  stamp.
 expect_report 'error: use-after-move' 'var twin = stamp\n  twin.event()\n  stamp.event()'
 expect_report 'error: unmet-trait' 'var twin = copy stamp\n  twin.event()\n  stamp.event()'
 expect_report 'error: private-field' 'stamp.version = itc.Version.empty()'
-expect_report 'error: private-field' 'stamp.share = :whole'
+expect_report 'error: private-field' 'stamp.ownership.share = :whole'
 
 # A report can be copied, so it mustn't do anything that an owner can.
 reported='var report = stamp.report()\n  stamp.event()\n '
@@ -29,4 +29,4 @@ expect_report 'error: unknown-member' "$reported report.event()"
 expect_report 'error: unknown-member' "$reported _ = report.fork()"
 expect_report 'error: edit-exact' "$reported stamp.join(edit report)"
 expect_report 'error: private-field' "$reported report.version = stamp.version"
-expect_report 'error: private-field' "$reported report.share = :nothing"
+expect_report 'error: private-field' "$reported report.ownership.share = :nothing"
