@@ -14,7 +14,7 @@ import ./counts { Counts }
 import ./encoding
 import ./events
 import ./limits { levels_allowed }
-import ./notation { has_report_word, spare_commas }
+import ./notation { kind_of_text }
 import ./points
 import ./shares { Share }
 import ./streams
@@ -239,7 +239,8 @@ pub fn Stamp.owns_any(self) -> Bool {
   @ownership.share is not :nothing
 }
 
-// Whether every other stamp has been joined back into this one.
+// Whether the stamp owns the whole interval, as a seed does. A stamp that has forked does so again
+// once every other part has been joined back into it, or reclaimed in a roll call.
 pub fn Stamp.owns_all(self) -> Bool {
   claim result == every point: Point { @owns(point) } by {
     prove result == @owns(@ownership.share.unowned_point())

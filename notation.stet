@@ -219,9 +219,18 @@ spec fn printed_stamp(share: Share, tree: Counts) -> [u8] {
   "(" + share.printed() + ", " + tree.printed(0) + ")"
 }
 
-// How many commas come before `end`, less two for each opening bracket. That's 0 for a version, and
-// below 0 for a stamp, whose outer brackets have just one.
-pub spec fn spare_commas(bytes: [u8], end: Int) -> Int {
+pub spec type Kind = version | stamp | report | unreadable
+
+// The only kind that a text could be read as. A report starts with its word. A version has two
+// commas for each opening bracket, and a stamp has fewer, since its outer brackets hold just one.
+pub spec fn kind_of_text(bytes: [u8]) -> Kind {
+  if appears_at(bytes, "report", bytes.skip(0, blanks)) { return :report }
+  spare = spare_commas(bytes, bytes.size)
+  if spare == 0 { :version } else if spare < 0 { :stamp } else { :unreadable }
+}
+
+// How many commas come before `end`, less two for each opening bracket.
+spec fn spare_commas(bytes: [u8], end: Int) -> Int {
   decreases end
 
   last = bytes.get(end - 1) else return 0
@@ -229,7 +238,3 @@ pub spec fn spare_commas(bytes: [u8], end: Int) -> Int {
 }
 
 spec fn Reader.spare_commas(self) -> Int { spare_commas(@bytes, @position) }
-
-pub spec fn has_report_word(bytes: [u8]) -> Bool {
-  appears_at(bytes, "report", bytes.skip(0, blanks))
-}

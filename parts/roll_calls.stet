@@ -48,8 +48,13 @@ pub fn Stamp.reclaim(edit self, reports: [Report]) -> Bool fails Overlap | Impos
   accounted_for = @ownership.share.united(others) else fail Overlap {}
   heard = @version.merged(merge_of_versions(reports))
   if @refuses(heard) { fail ImpossibleHistory {} }
+
+  // `others` doesn't overlap this stamp, as uniting them showed. So the rest of the interval is all
+  // that the stamp owned, and all that nobody reported.
   @ownership = Ownership { share: others.complement() }
   @version = heard
+
+  // The stamp has gained whatever neither it nor the reports accounted for.
   prove accounted_for is :whole or not accounted_for.owns(accounted_for.unowned_point())
   accounted_for is not :whole
 }

@@ -22,15 +22,15 @@ pub Report is Shown {
 
 // ## Reading
 
+// Each reader claims to accept only text of its own kind. A text has just one `kind_of_text`, so no
+// two readers accept it, and what a report prints can't make an owner.
+
 // Reads what a version prints, such as "(0, 1, 0)", with any spacing. Like `decode`, it simplifies
 // what it reads, and refuses a tree that's deeper than `depth_limit`.
 pub fn Version.parse(text: Str, depth_limit: Size = default_depth_limit) -> Version
     fails ParseError {
   claim if succeeds { result.depth() <= depth_limit }
-  claim if succeeds {
-    not has_report_word(text) and spare_commas(text, text.size) == 0
-  }
-
+  claim if succeeds { kind_of_text(text) is :version }
   claim never panics except ["deep recursion"]
   claim terminates
 
@@ -44,10 +44,7 @@ pub fn Version.parse(text: Str, depth_limit: Size = default_depth_limit) -> Vers
 // which mustn't have been used since, so the text may be used only once.
 pub fn Stamp.parse(text: Str, depth_limit: Size = default_depth_limit) -> Stamp fails ParseError {
   claim if succeeds { result.depth() <= depth_limit }
-  claim if succeeds {
-    not has_report_word(text) and spare_commas(text, text.size) < 0
-  }
-
+  claim if succeeds { kind_of_text(text) is :stamp }
   claim never panics except ["deep recursion"]
   claim terminates
 
@@ -59,7 +56,7 @@ pub fn Stamp.parse(text: Str, depth_limit: Size = default_depth_limit) -> Stamp 
 // Reads what a report prints, such as "report ((1, 0), 2)", which `Stamp.parse` refuses.
 pub fn Report.parse(text: Str, depth_limit: Size = default_depth_limit) -> Report fails ParseError {
   claim if succeeds { result.depth() <= depth_limit }
-  claim if succeeds { has_report_word(text) }
+  claim if succeeds { kind_of_text(text) is :report }
   claim never panics except ["deep recursion"]
   claim terminates
 
