@@ -218,10 +218,9 @@ pub fn World.discard(edit self, i: Size) {
 pub fn World.start_with_nothing(edit self) {
   claim succeeds
 
-  var scratch = Stamp.seed()
-  var stamp = scratch.fork()
-  scratch.join(edit stamp)
-  @replicas.push(Replica { stamp, seen: Set() })
+  prove "{itc.empty_stamp()}" == "(0, 0)"
+  proof stamp_text_reads_back(itc.empty_stamp(), itc.default_depth_limit)
+  @replicas.push(Replica { stamp: Stamp.parse("(0, 0)"), seen: Set() })
 }
 
 // ## Roll calls

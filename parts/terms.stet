@@ -27,6 +27,11 @@ spec fn depth_of(ownership: Ownership, version: Version) -> Int {
 
 pub spec fn Stamp.owns(self, point: Point) -> Bool { @ownership.owns(point) }
 
+// The stamp that owns nothing and has seen nothing.
+internal spec fn empty_stamp() -> Stamp {
+  Stamp { ownership: Ownership { share: :nothing }, version: Version.empty() }
+}
+
 pub spec fn Stamp.overlaps(self, other: Stamp) -> Bool {
   any point: Point { @owns(point) and other.owns(point) }
 }
