@@ -27,8 +27,6 @@ They hold with sound roll calls, as README.md sets those out, at any points in a
     they hold and in any order.
 
 ## Other rules
-- Forking, joining, observing and reclaiming aren't events, so a new fork compares as equal to its
-  parent.
 - A comparison looks only at history, and not at ownership.
 - A count isn't a number of events, since an event may raise one by more than 1.
 - "The cheapest place" is the one that adds the fewest nodes to the tree, then the one nearest the
@@ -43,6 +41,5 @@ They hold with sound roll calls, as README.md sets those out, at any points in a
   with no tag. encoding.stet sets it out.
 - A report's bytes are one tag byte, and then its stamp's. A report that's given to another reader
   is `malformed`, and so is a stamp or a version that's given to the reader of reports.
-- A `depth_limit` over `max_levels` counts as `max_levels`.
 - Text that's nested past the `depth_limit` is too deep even if the tree would simplify to fewer
   levels. The brackets around a whole stamp aren't a level.

@@ -9,7 +9,7 @@ for wanted in $(seq "$examples"); do
   # Inside the package, its name has no scope.
   awk -v wanted="$wanted" '/^```/ { is_inside = /stet/ && ++seen == wanted; next } is_inside' \
     README.md | sed 's|^import clocks/|import |' > tmp/readme.stet
-  expected=$(sed -n 's|, which .*||; s|.*Console\.print.*  // ||p' tmp/readme.stet)
+  expected=$(sed -n 's|.*Console\.print.*  // ||p' tmp/readme.stet)
   printed=$(stet run tmp/readme.stet)
   if [ -z "$printed" ] || [ "$printed" != "$expected" ]; then
     printf 'Example %s should print:\n%s\nbut printed:\n%s\n' "$wanted" "$expected" "$printed"
