@@ -218,6 +218,7 @@ pub fn World.discard(edit self, i: Size) {
 pub fn World.start_with_nothing(edit self) {
   claim succeeds
 
+  // The text is what such a stamp prints, so it reads back as one.
   prove "{itc.empty_stamp()}" == "(0, 0)"
   proof stamp_text_reads_back(itc.empty_stamp(), itc.default_depth_limit)
   @replicas.push(Replica { stamp: Stamp.parse("(0, 0)"), seen: Set() })
